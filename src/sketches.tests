@@ -1,0 +1,18 @@
+// Lets a test draw the weather, with a character for each day.
+import ./rain { Mm }
+
+pub table mm_of(symbol: u8) -> Mm? {
+  '.'  => 0
+  ','  => 0.99
+  'w'  => 1
+  'r'  => 10
+  'R'  => 20
+  '?'  => none
+  else => panic("not a symbol for a day")
+}
+
+pub fn measured(sketch: Str) -> List<Mm?> { sketch.bytes.map(symbol => mm_of(symbol)) }
+
+pub fn complete(sketch: Str) -> List<Mm> {
+  measured(sketch).map(mm => mm else panic("the sketch has a missing day"))
+}
