@@ -13,8 +13,8 @@ pub data Rule {
   false_start_dry_days: DayCount,
 }
 
-// Whether a record of this many days has all that the rule looks at.
-pub fn Rule.fits(self, days: Int) -> Bool { @search.end - 1 + @over_days + @watch_days <= days }
+// Returns how long a record has to be to have every day that the rule looks at.
+pub fn Rule.days_needed(self) -> Int { @search.end - 1 + @over_days + @watch_days }
 
 spec fn Rule.is_met(self, rain: [Mm], day: Int) -> Bool {
   watch_from = day + @over_days
@@ -51,7 +51,7 @@ proof fn more_rain_still_meets(rule: Rule, drier: [Mm], wetter: [Mm], day: Int) 
   claim if rule.is_met(drier, day) { rule.is_met(wetter, day) }
 }
 
-spec fn Rule.may_be_start(self, rain: Extremes, start: Size?) -> Bool {
+pub spec fn Rule.may_be_start(self, rain: Extremes, start: Size?) -> Bool {
   match start {
     some(day) => @search.first <= day < @search.end
       and @is_met(rain.wettest, day)
@@ -63,7 +63,7 @@ spec fn Rule.may_be_start(self, rain: Extremes, start: Size?) -> Bool {
 // Returns the days on which the rains may have started, in order, and then none if they may have
 // failed.
 pub fn Rule.possible_starts(self, rain: Extremes) -> List<Size?> {
-  require @fits(rain.driest.size), @fits(rain.wettest.size)
+  require @days_needed() <= rain.driest.size, @days_needed() <= rain.wettest.size
   claim every start: Size? { result.has(start) == @may_be_start(rain, start) }
 
   var starts = List<Size?>()
@@ -83,7 +83,7 @@ pub fn Rule.possible_starts(self, rain: Extremes) -> List<Size?> {
 }
 
 pub proof fn the_true_start_is_possible(rule: Rule, rain: Extremes, truth: [Mm], start: Size?) {
-  require rain.surround(truth), rule.fits(rain.driest.size), rule.is_start(truth, start)
+  require rain.surround(truth), rule.days_needed() <= rain.driest.size, rule.is_start(truth, start)
 
   claim rule.possible_starts(rain).has(start)
 

@@ -1,0 +1,149 @@
+// Decides whether a plot had a dry spell. Days are positions in the plot's record.
+import ./crops { Crop, Stage }
+import ./dry_runs { has_dry_run }
+import ./onset
+import ./rain { Extremes, Mm, could_be, extremes, extremes_surround_the_truth, is_no_wetter }
+
+// In the order that field officers need them.
+pub type Verdict = affected | uncertain | unaffected
+
+// What one plot is judged by.
+pub data Terms { rains: onset.Rule, planted: Size, crop: Crop }
+
+// Returns how long a record has to be to have every day that a verdict may look at.
+pub fn Terms.days_needed(self) -> Int {
+  claim result >= @rains.days_needed()
+
+  latest_start = match @crop.counted_from {
+    :planting => @planted
+    :rains => max(@rains.search.end - 1, @planted)
+  }
+
+  var needed = @rains.days_needed()
+  for stage in @crop.stages { needed = max(needed, latest_start + stage.last_day) }
+  needed
+}
+
+// ## What "affected" means, to someone who knew every day's rain
+
+spec fn Terms.has_dry_spell(self, truth: [Mm], crop_start: Int) -> Bool {
+  any stage in @crop.stages {
+    has_dry_run(
+      truth,
+      crop_start + stage.first_day - 1,
+      crop_start + stage.last_day,
+      stage.dry_spell_days,
+      @rains.wet_mm,
+    )
+  }
+}
+
+spec fn Terms.is_affected(self, truth: [Mm], rains_start: Size?) -> Bool {
+  if @crop.counted_from is :planting { return @has_dry_spell(truth, @planted) }
+  day = rains_start else return true
+  @has_dry_spell(truth, max(day, @planted))
+}
+
+// ## What can be said with days missing
+
+// How long a stage's longest dry run can be.
+pub data RunLength { at_least: Size, at_most: Size }
+
+pub fn Terms.longest_run(self, rain: Extremes, stage: Stage, crop_start: Size) -> RunLength {
+  window = stage.window(crop_start)
+  RunLength {
+    at_least: dry_runs.longest(rain.wettest, window, @rains.wet_mm),
+    at_most: dry_runs.longest(rain.driest, window, @rains.wet_mm),
+  }
+}
+
+// Returns the crop's day 1, or none if it waited for rains that failed.
+pub fn Terms.crop_start(self, rains_start: Size?) -> Size? {
+  match @crop.counted_from {
+    :planting => @planted
+    :rains => max(try rains_start, @planted)
+  }
+}
+
+fn Terms.verdict_given(self, rain: Extremes, rains_start: Size?) -> Verdict {
+  claim (result is :affected) == @is_affected(rain.wettest, rains_start)
+  claim if result is not :affected {
+    (result is :uncertain) == @is_affected(rain.driest, rains_start)
+  }
+
+  crop_start = @crop_start(rains_start) else return :affected
+  var verdict = Verdict.unaffected
+  for stage in @crop.stages {
+    run = @longest_run(rain, stage, crop_start)
+    if run.at_least >= stage.dry_spell_days { return :affected }
+    if run.at_most >= stage.dry_spell_days { verdict = :uncertain }
+  }
+
+  verdict
+}
+
+// More rain can start a crop sooner and so move a stage onto a dry run. That's why every possible
+// start is tried, and not just the starts of the two extremes.
+pub fn Terms.verdict(self, measured: [Mm?]) -> Verdict {
+  require @days_needed() <= measured.size
+  claim every start: Size? {
+    if @rains.may_be_start(extremes(measured), start) {
+      match result {
+        :affected => @is_affected(extremes(measured).wettest, start)
+        :unaffected => not @is_affected(extremes(measured).driest, start)
+        :uncertain => true
+      }
+    }
+  }
+
+  rain = extremes(measured)
+  starts = @rains.possible_starts(rain)
+  if starts.all(start => @verdict_given(rain, start) is :affected) { return :affected }
+  if starts.all(start => @verdict_given(rain, start) is :unaffected) { return :unaffected }
+  :uncertain
+}
+
+// ## What's proved of a verdict
+
+// Whatever fell on the missing days, a plot that had a dry spell is never called unaffected, and
+// one that had none is never called affected.
+pub proof fn missing_days_cannot_change_a_definite_verdict(
+  terms: Terms,
+  measured: [Mm?],
+  truth: [Mm],
+  rains_start: Size?,
+) {
+  require terms.days_needed() <= measured.size
+  require could_be(measured, truth), terms.rains.is_start(truth, rains_start)
+
+  claim if terms.verdict(measured) returns verdict {
+    verdict is :uncertain or (verdict is :affected) == terms.is_affected(truth, rains_start)
+  }
+
+  rain = extremes(measured)
+  extremes_surround_the_truth(measured, truth)
+  onset.the_true_start_is_possible(terms.rains, rain, truth, rains_start)
+  prove terms.rains.may_be_start(rain, rains_start)
+  less_rain_keeps_a_plot_affected(terms, rain.driest, truth, rains_start)
+  less_rain_keeps_a_plot_affected(terms, truth, rain.wettest, rains_start)
+}
+
+pub proof fn a_complete_record_gets_a_definite_verdict(terms: Terms, measured: [Mm?]) {
+  require terms.days_needed() <= measured.size, every mm in measured { mm is not none }
+
+  claim terms.verdict(measured) is not :uncertain
+
+  rain = extremes(measured)
+  prove rain.driest == rain.wettest
+}
+
+proof fn less_rain_keeps_a_plot_affected(
+  terms: Terms,
+  drier: [Mm],
+  wetter: [Mm],
+  rains_start: Size?,
+) {
+  require is_no_wetter(drier, wetter)
+
+  claim if terms.is_affected(wetter, rains_start) { terms.is_affected(drier, rains_start) }
+}
