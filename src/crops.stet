@@ -5,7 +5,8 @@ import ./rain { DayCount }
 // The day that the crop starts is its day 1. A dry run of `dry_spell_days` within the stage is a
 // dry spell.
 pub data Stage { name: Text, first_day: DayCount, last_day: DayCount, dry_spell_days: DayCount }
-  where first_day <= last_day, "first_day is after last_day"
+  where first_day <= last_day, "first_day is after last_day",
+    dry_spell_days <= last_day - first_day + 1, "dry_spell_days can't fit in the stage"
 
 // Whether a crop starts when it's planted, or its seed waits in the ground for the rains.
 pub type CountedFrom = planting | rains

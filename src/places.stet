@@ -5,6 +5,13 @@ pub type Longitude = F64 where -180.0 <= it < 180.0, "must be from -180 to under
 
 pub data Location { latitude: Latitude, longitude: Longitude }
 
+pub data Area { south: Latitude, north: Latitude, west: Longitude, east: Longitude }
+  where south <= north and west <= east, "has its sides swapped"
+
+pub fn Area.has(self, place: Location) -> Bool {
+  @south <= place.latitude <= @north and @west <= place.longitude <= @east
+}
+
 const earth_radius_km = 6371.0
 
 // The great-circle distance, by the haversine formula.

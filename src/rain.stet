@@ -8,8 +8,10 @@ pub type Mm = Hundredths where 0 <= it <= 2000
 const no_rain: Mm = 0
 const most_rain: Mm = 2000
 
-// A number of days in one of the lender's definitions. Ten years outlasts any crop's season.
-pub type DayCount = Int where 1 <= it <= 3660
+pub const max_days = 3660  // Ten years outlasts any crop's season.
+
+// A number of days in one of the lender's definitions.
+pub type DayCount = Int where 1 <= it <= max_days
 
 // Whether `truth` could be the rain that really fell, given what was measured.
 pub spec fn could_be(measured: [Mm?], truth: [Mm]) -> Bool {

@@ -1,0 +1,75 @@
+// The lender's definitions for one season, which are read from a JSON file.
+import json { Json }
+import time { Date }
+import ./crops { Crop }
+import ./dry_runs { Window }
+import ./onset
+import ./places { Area, Location }
+import ./rain { DayCount, Mm, max_days }
+import ./spans { Span }
+import ./verdicts { Terms }
+
+pub data Definitions {
+  area: Area?,
+  planting: SeasonDates,
+  wet_day_mm: Threshold,
+  rains: Rains,
+  crops: Map<Text, Crop>,
+  gauges: Gauges?,
+}
+
+pub data Rains {
+  start_between: SeasonDates,
+  total_mm: Threshold,
+  over_days: DayCount,
+  watch_days: WatchDays,
+  false_start_dry_days: DayCount,
+}
+  where watch_days == 0 or false_start_dry_days <= watch_days,
+    "false_start_dry_days can't fit in watch_days"
+
+pub data Gauges { max_km: Km, permitted: Map<GaugeId, Location> }
+
+pub Definitions is Json
+
+pub type Threshold = Mm where it > 0, "must be more than 0"
+pub type WatchDays = Int where 0 <= it <= max_days
+pub type Km = F64 where it >= 0.0, "can't be negative"
+pub type GaugeId = Text where not it.is_blank(), "can't be blank"
+
+// This leaves room for the longest stages before the calendar ends, in 9999.
+pub type SeasonDates = Span where it.last.year < 9900, "must be before the year 9900"
+
+// A name that isn't known is refused, so that a misspelled definition can't go unnoticed.
+pub fn parse(text: Str) -> Definitions {
+  json.decode_strict<Definitions>(text, accepts_non_finite: false)
+}
+
+// The days that one plot's verdict may depend on, and the terms that it's judged by.
+pub data Season { first: Date, terms: Terms }
+
+pub fn Season.date(self, position: Int) -> Date {
+  @first.plus_days(position) else panic("a season ends before the calendar does")
+}
+
+pub fn Season.span(self) -> Span {
+  Span { first: @first, last: @date(@terms.days_needed() - 1) }
+}
+
+pub fn Definitions.season(self, crop: Crop, planted: Date) -> Season {
+  search = @rains.start_between
+  first = min(planted, search.first)
+  rains = onset.Rule {
+    search: Window {
+      first: time.days_between(first, search.first),
+      end: time.days_between(first, search.last) + 1,
+    },
+    wet_mm: @wet_day_mm,
+    total_mm: @rains.total_mm,
+    over_days: @rains.over_days,
+    watch_days: @rains.watch_days,
+    false_start_dry_days: @rains.false_start_dry_days,
+  }
+
+  Season { first, terms: Terms { rains, planted: time.days_between(first, planted), crop } }
+}

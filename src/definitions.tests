@@ -1,0 +1,36 @@
+import ./samples { date, definitions_json }
+
+fn season_of(crop: Str, planted: Str) -> Season {
+  example = parse(definitions_json)
+  example.season(example.crops.get(crop) else panic("no such crop"), date(planted))
+}
+
+test "a season has every day that the rains or a stage may need" {
+  expect season_of("maize", "2026-10-10").span().text() == "2026-10-01 to 2027-01-28"
+  expect season_of("maize", "2026-11-30").span().text() == "2026-10-01 to 2027-02-07"
+  expect season_of("beans", "2026-10-10").span().text() == "2026-10-01 to 2026-12-13"
+  expect season_of("beans", "2026-11-01").span().text() == "2026-10-01 to 2026-12-20"
+}
+
+test "a season begins with the planting if that's before the rains can start" {
+  season = season_of("maize", "2026-09-28")
+  expect season.first == date("2026-09-28") and season.terms.planted == 0
+  expect season.terms.rains.search == Window { first: 3, end: 54 }
+}
+
+fn refusal_after(before: Str, after: Str) -> Text {
+  _ = parse(definitions_json.replace(before, after)) catch e { return "{e}" }
+  "accepted"
+}
+
+test refusal_after {
+  `"gauges"`, `"guages"`                        => `line 27: guages isn't allowed here. Did you mean gauges?`
+  `"wet_day_mm": 1`, `"wet_day_mm": 0`          => `"wet_day_mm": must be more than 0`
+  `"first_day": 30`, `"first_day": 51`          => `"crops.*.stages[0], line 17": first_day is after last_day`
+  `"dry_spell_days": 7`, `"dry_spell_days": 22` => `"crops.*.stages[0], line 17": dry_spell_days can't fit in the stage`
+  `"watch_days": 21`, `"watch_days": 9`         => `"rains": false_start_dry_days can't fit in watch_days`
+  `"watch_days": 21`, `"watch_days": 0`         => "accepted"
+  "2026-11-20", "2026-09-20"                    => `"rains.start_between": first is after last`
+  "2026-11-20", "9999-12-31"                    => `"rains.start_between": must be before the year 9900`
+  `"max_km": 10`, `"max_km": -1`                => `"gauges.max_km": can't be negative`
+}
