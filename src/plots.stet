@@ -1,0 +1,98 @@
+// Reads the lender's plots from CSV.
+import csv
+import time { Date }
+import ./definitions { Definitions, Season }
+import ./places { Latitude, Location, Longitude }
+
+pub data Plot {
+  id: Text,
+  location: Location,
+  crop: Text,
+  planted: Date,
+  may_use_gauges: Bool,
+  season: Season,
+}
+
+// Has a line for each bad row, so that they can all be mended at once.
+pub data Invalid { problems: List<Text> }
+
+type Answer = yes | no
+
+data Row {
+  plot: PlotId,
+  latitude: Latitude,
+  longitude: Longitude,
+  crop: Text,
+  planted: Date,
+  use_gauges: Answer = :yes,
+}
+
+Row is csv.Csv
+
+const required_columns: List<Text> = ["plot", "latitude", "longitude", "crop", "planted"]
+
+type PlotId = Text where not it.is_empty(), "can't be blank"
+
+data BadRow { reason: Text }
+
+fn Row.to_plot(self, rules: Definitions) -> Plot {
+  crop = rules.crops.get(@crop) else fail BadRow { reason: "crop: \"{@crop}\" isn't defined" }
+  if not rules.planting.has(@planted) {
+    fail BadRow { reason: "planted: must be from {rules.planting.text()}" }
+  }
+
+  location = Location { latitude: @latitude, longitude: @longitude }
+  if rules.area is some(area) and not area.has(location) {
+    fail BadRow { reason: "the location is outside the area" }
+  }
+
+  Plot {
+    id: @plot,
+    location,
+    crop: @crop,
+    planted: @planted,
+    may_use_gauges: @use_gauges is :yes,
+    season: rules.season(crop, @planted),
+  }
+}
+
+fn open(text: Str) -> csv.Reader {
+  var reader = csv.named_reader(text, ',')
+  reader.rename_columns(name => name.trim().lower_ascii().replace(" ", "_"))
+  missing = required_columns.filter(name => not reader.names.has(name))
+  if not missing.is_empty() {
+    fail Invalid { problems: missing.map(name => "there's no column named {name}") }
+  }
+
+  reader
+}
+
+fn read_rows(take reader: csv.Reader, rules: Definitions) -> List<Plot> {
+  var plots = List<Plot>(), problems = List<Text>(), lines = Map<Text, Int>()
+  while reader.next() {
+    {
+      row = reader.decode<Row>(csv.RecordOptions {
+        allow_missing: ["use_gauges"],
+        trim_cells: true,
+      })
+
+      if lines.get(row.plot) is some(line) { fail BadRow { reason: "plot: repeats line {line}" } }
+
+      lines[row.plot] = reader.line
+      plots.push(row.to_plot(rules))
+    } catch e {
+      problems.push(match e {
+        BadRow(bad) => "{bad.reason}, on line {reader.line}"
+        csv.RecordError(bad) => "{bad}"
+      })
+    }
+  }
+
+  if not problems.is_empty() { fail Invalid { problems } }
+  plots
+}
+
+// One bad row refuses the whole file, since skipping it would leave a farmer off the list.
+pub fn parse(text: Str, rules: Definitions) -> List<Plot> {
+  read_rows(open(text), rules) catch csv.ParseError(e) { fail Invalid { problems: ["{e}"] } }
+}
