@@ -1,0 +1,41 @@
+// What the satellite and gauge services have in common.
+import json { Json }
+import time { Date }
+import web
+import ./rain { Hundredths, Mm }
+import ./readings { Reading, Status }
+
+pub const calls_at_once = 4
+
+// Every call only reads, so it's safe to repeat after any error of the server's.
+pub fn client(url: Url) -> web.Client {
+  retry = web.Retry { max_attempts: 3, first_delay: 1s, statuses: [429, 500, 502, 503, 504] }
+  web.Client { site: web.site(url), timeout: 30s, retry }
+}
+
+pub data SentReading { date: Date, status: Status, mm: F64? }
+
+pub SentReading is Json
+
+// An impossible amount, such as the -9999 that often marks a gap, is no data. Rounding down keeps a
+// day that's just under the lender's threshold dry.
+fn usable_mm(sent: F64?) -> Mm? { Mm.of(try Hundredths.from_float(try sent, :floor)) }
+
+pub fn history(sent: [SentReading]) -> readings.History {
+  readings.settle(sent.map(one => Reading {
+    date: one.date,
+    status: one.status,
+    mm: usable_mm(one.mm),
+  }))
+}
+
+test usable_mm {
+  0.0        => 0
+  0.3        => 0.3
+  0.9999     => 0.99
+  none       => none
+  -0.001     => none
+  -9999.0    => none
+  9999.0     => none
+  9.96921e36 => none
+}
