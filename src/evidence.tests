@@ -1,0 +1,69 @@
+import ./places { Latitude, Location }
+import ./readings { Reading }
+import ./samples { date, plots_of }
+import ./sketches
+
+fn at(latitude: Latitude) -> Location { Location { latitude, longitude: 37.0 } }
+
+// A hundredth of a degree is 1.1 km.
+fn gauges() -> Gauges {
+  var rule = Gauges { max_km: 10.0, permitted: Map() }
+  rule.permitted["too far"] = at(0.09)
+  rule.permitted["far"] = at(0.089)
+  rule.permitted["near b"] = at(0.01)
+  rule.permitted["near a"] = at(-0.01)
+  rule
+}
+
+fn plot(use_gauges: Str = "yes") -> Plot { plots_of("a,0,37,beans,2026-10-01,{use_gauges}")[0] }
+
+fn history_of(sketch: Str) -> History {
+  dates = date("2026-10-01").through(date("2026-10-31"))
+  var all = List<Reading>()
+  for day, mm in sketches.measured(sketch) {
+    all.push(Reading { date: dates[day], status: :final, mm })
+  }
+
+  readings.settle(all)
+}
+
+fn all_up() -> Fetched {
+  var fetched = Fetched { squares: Map() }
+  fetched.squares[plot().location.square()] = history_of(".???R")
+  fetched.gauges["near a"] = history_of("rr??r")
+  fetched.gauges["near b"] = history_of("ww??w")
+  fetched.gauges["far"] = history_of("RRR?R")
+  fetched.gauges["too far"] = history_of("RRRRR")
+  fetched
+}
+
+fn first_days(fetched: Fetched, of: Plot = plot()) -> List<Day> {
+  copy fetched.evidence(of, gauges(), date("2026-10-04")).days[..5]
+}
+
+fn from_source(source: Size, mm: Mm) -> Day {
+  :measured(Measurement { source, mm, status: :final })
+}
+
+test "only permitted gauges within reach are used, nearest first" {
+  expect near_gauges(plot(), gauges()).map(near => near.id) == ["near a", "near b", "far"]
+  expect near_gauges(plot("no"), gauges()).is_empty()
+  expect near_gauges(plot(), none).is_empty()
+}
+
+test "a day comes from the satellite, or else from the nearest gauge that has it" {
+  expect first_days(all_up())
+    == [from_source(0, 0), from_source(1, 10), from_source(3, 20), :no_data, :to_come]
+  expect first_days(all_up(), plot("no"))
+    == [from_source(0, 0), :no_data, :no_data, :no_data, :to_come]
+}
+
+test "nothing stands in for a source that couldn't be fetched" {
+  var fetched = all_up()
+  _ = fetched.gauges.swap_remove("near b")
+  expect first_days(fetched)
+    == [from_source(0, 0), from_source(1, 10), :not_fetched, :not_fetched, :to_come]
+
+  fetched.squares = Map()
+  expect first_days(fetched)[..4].all(day => day is :not_fetched)
+}
