@@ -1,0 +1,34 @@
+import ./readings { Reading }
+import ./samples { date, example_rules, plots_of }
+
+// Plans through 9 October, for a satellite that missed the given days of that month.
+fn planned(rows: Str, missed: [Int]) -> List<Text> {
+  plots = plots_of(rows)
+  through = date("2026-10-09")
+  seen = date("2026-10-01").through(through).filter(day => not missed.has(day.day))
+  sent = seen.map(day => Reading { date: day, status: :final, mm: 0 })
+  squares = Map.of(plots, plot => (plot.location.square(), readings.settle(sent)))
+  plan(plots, example_rules().gauges, Fetched { squares }, through)
+    .map((id, span) => "{id}: {span.text()}")
+}
+
+test "a gauge is asked only about gaps that it may fill" {
+  near = "a,-1.57,37.24,maize,2026-10-05"
+  expect planned("{near},yes", [3, 6]) == ["katumani: 2026-10-03 to 2026-10-06"]
+  expect planned("{near},yes", []).is_empty()
+  expect planned("{near},no", [3]).is_empty()
+  expect planned("b,2,37,maize,2026-10-05,yes", [3]).is_empty()
+}
+
+test "a gauge that fails is left out, and the others are kept" {
+  day = Span { first: date("2026-10-03"), last: date("2026-10-03") }
+  body = `{"readings": [{"date": "2026-10-03", "mm": 7, "status": "preliminary"}]}`
+  var http = web.FakeHttp { replies: [web.reply(404), web.reply(200, body)] }
+  with Http = edit http {
+    histories =
+      fetch(services.client("https://gauges.example"), Map.of_pairs([("a", day), ("b", day)]))
+    expect histories.keys() == ["b"]
+    expect histories.values()[0].values()
+      == [Reading { date: day.first, status: :preliminary, mm: 7 }]
+  }
+}
