@@ -15,7 +15,13 @@ pub data Finding {
   counts: DayCounts,
 }
 
-pub data DayCounts { missing: Size, from_gauges: Size, preliminary: Size, to_come: Size }
+pub data DayCounts {
+  no_data: Size,
+  not_fetched: Size,
+  from_gauges: Size,
+  preliminary: Size,
+  to_come: Size,
+}
 
 // The days that may have been the crop's day 1, and whether it may have had none.
 pub data CropStarts { days: List<Size>, may_have_failed: Bool }
@@ -62,7 +68,8 @@ fn without_preliminary(evidence: Evidence) -> Evidence {
 fn count_days(evidence: Evidence) -> DayCounts {
   Evidence { sources, days } = evidence
   DayCounts {
-    missing: days.count(day => day is :no_data | :not_fetched),
+    no_data: days.count(day => day is :no_data),
+    not_fetched: days.count(day => day is :not_fetched),
     from_gauges: days.count(day => day is :measured(used) and sources[used.source] is :gauge(_)),
     preliminary: days.count(is_preliminary),
     to_come: days.count(day => day is :to_come),
