@@ -4,6 +4,8 @@ import ./rain { Mm, is_no_wetter }
 // The positions of some days in a plot's record, from `first` up to but not including `end`.
 pub data Window { first: Size, end: Size } where first <= end
 
+pub fn Window.has(self, day: Size) -> Bool { @first <= day < @end }
+
 spec fn is_dry_throughout(rain: [Mm], first: Int, end: Int, wet_mm: Mm) -> Bool {
   every day in first..end { 0 <= day < rain.size and rain[day] < wet_mm }
 }

@@ -1,4 +1,4 @@
-// rainfall PLOTS --definitions FILE [--through DATE]
+// rainfall PLOTS --definitions FILE --out FOLDER [--through DATE]
 //
 // Tells a farm lender which plots certainly had a dry spell, and which remain uncertain.
 // SATELLITE_URL and GAUGE_URL say where the readings come from.
@@ -16,16 +16,20 @@ import ./plots { Plot }
 import ./report { Report }
 import ./satellite
 import ./services
+import ./sheets
 
 // Lists the plots that had a dry spell, those that didn't, and those that are uncertain.
 // SATELLITE_URL and GAUGE_URL say where the readings come from.
 data Options {
   plots: cli.File,        // the plots, as CSV
   definitions: cli.File,  // the lender's definitions, as JSON
+  out: cli.File,          // a new folder, for the list and the daily evidence
   through: Date?,         // the last day to count (default: yesterday in Kenya)
 }
 
-Options is cli.Cli { plots as "PLOTS", through as "--through DATE" }
+Options is cli.Cli {
+  plots as "PLOTS", out as "--out FOLDER", through as "--through DATE"
+}
 
 table Exit    | code: u8 {
   not_fetched | 1
@@ -91,17 +95,34 @@ fn Clients.fetch(self, all: [Plot], rules: Definitions, through: Date) -> Fetche
   fetched
 }
 
+// Saving would refuse it too, but only after all the fetching.
+fn check_is_new(out: cli.File) {
+  exists = io.exists(out.path()) catch e { fail bad_input("{e}") }
+  if exists {
+    fail bad_input("--out has to be a new folder, so that no report is overwritten")
+  }
+}
+
+fn publish(found: Report, out: cli.File) {
+  sheets.save(found, out.path()) catch e {
+    fail Failure { exit: :not_written, messages: ["can't save the report: {e.operator_message()}"] }
+  }
+
+  io.write_stdout(found.summary()) catch e {
+    fail Failure { exit: :not_written, messages: ["the report is saved, but wasn't printed: {e}"] }
+  }
+}
+
 fn run(options: Options) {
   through = last_day(options.through, Clock.now())
   rules = read_definitions(options.definitions)
   all = read_plots(options.plots, rules)
   clients = connect(rules) catch e { fail bad_input("{e}") }
+  check_is_new(options.out)
 
   fetched = clients.fetch(all, rules, through)
   found = Report(all, fetched, rules.gauges, through)
-  io.write_stdout(found.summary()) catch e {
-    fail Failure { exit: :not_written, messages: ["the list wasn't all printed: {e}"] }
-  }
+  publish(found, options.out)
 
   cut_off = found.count_not_fetched()
   if cut_off > 0 {

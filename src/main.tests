@@ -1,6 +1,9 @@
 // These tests run the real main against fake services. Each begins on 2027-03-01 at 09:00 UTC.
+import csv
+import tasks
 import server/scenarios {
-  CommandResult, FakeResponse, PeerRequest, Peers, peer_address, run_command, set_peer, write_file,
+  CommandResult, FakeResponse, PeerRequest, Peers, peer_address, read_file, run_command, set_peer,
+  write_file,
 }
 import ./samples { date, definitions_json, plots_header }
 
@@ -67,7 +70,7 @@ with Peers = Services {}
 // ## Running the tool
 
 const example_plots: Str = embed "../example/plots.csv"
-const command = "plots.csv --definitions rules.json --through 2026-12-31"
+const command = "plots.csv --definitions rules.json --out report --through 2026-12-31"
 
 fn with_services(story: fn()) {
   variables: [Str] = [
@@ -178,4 +181,71 @@ test "a day ends at midnight in Kenya" {
   midnight = date("2026-12-10").start_of_day() + 21h
   expect last_day(none, midnight - 1s) == date("2026-12-09")
   expect last_day(none, midnight) == date("2026-12-10")
+}
+
+// ## The saved report
+
+fn rows_of(file: Str) -> List<Text> {
+  text = read_file(file) else panic("the file wasn't saved")
+  csv.rows(text, ',').map(row => row.join("|"))
+}
+
+test "the list is saved, with the evidence for each day" {
+  with_services(() => {
+    expect run_command(command).exit_code == 0
+    expect rows_of("report/plots.csv")[1..] == [
+      "KTI-014|affected|10 dry days in a row in flowering|yes|maize|2026-10-12|2026-10-15|emergence 0; flowering 10|0|1|1",
+      "MKN-203|affected|the rains failed|no|maize|2026-10-10|failed||0|0|0",
+      "MKS-002|uncertain|may have had a dry spell in flowering|no|maize|2026-10-08|2026-10-15|emergence 0; flowering 0 to 10|10|0|0",
+      "MKS-001|unaffected|no dry spell in any stage|no|maize|2026-10-05|2026-10-15|emergence 0; flowering 0|0|10|0",
+      "KTI-015|unaffected|no dry spell in any stage|no|beans|2026-10-16|2026-10-15|flowering 4|0|1|1",
+    ]
+
+    days = rows_of("report/days.csv")
+    expect days.size == 1 + 4 * 92 + 74
+    expect days.has("KTI-014|2026-11-27|wet|8.00|satellite {kitui}|final|")
+    expect days.has("KTI-014|2026-11-28|wet|8.00|satellite {kitui}|final|flowering")
+    expect days.has("KTI-014|2026-12-05|dry|0.00|gauge kitui at 0.8 km|preliminary|flowering")
+    expect days.has("KTI-014|2026-12-24|wet|8.00|satellite {kitui}|final|")
+    expect days.has("MKS-002|2026-12-05|no data||||flowering")
+  })
+}
+
+test "a stage's days are in doubt until the start of the rains is confirmed" {
+  with_services(() => {
+    expect run_command(command.replace("12-31", "10-20")).exit_code == 0
+    expect rows_of("report/days.csv")
+      .has("KTI-014|2026-10-20|wet|8.00|satellite {kitui}|final|perhaps emergence")
+  })
+}
+
+test "a report is never overwritten, even by a run at the same time" {
+  with_services(() => {
+    days = ["30", "31"]
+    runs = simulate(only: [], () => tasks.map(days, day => run_command(command.replace("31", day))))
+    expect runs.count(run => run.exit_code == 0) == 1
+    saved = rows_of("report/days.csv")
+    expect saved.any(row => row.contains("2026-12-31")) == (runs[1].exit_code == 0)
+    expect run_command(command)
+      == refusal("--out has to be a new folder, so that no report is overwritten")
+  })
+}
+
+test "whatever fails, a report is whole or absent, and no definite verdict changes" {
+  set_time_limit(120s)
+  with_services(() => {
+    run = simulate(() => run_command(command))
+    if read_file("report/plots.csv") is none {
+      expect run.exit_code > 1 and read_file("report/days.csv") is none
+      return
+    }
+
+    listed = rows_of("report/plots.csv")[1..].map(row => row.split('|').list()[..2].join(" "))
+    definite: List<Text> = [
+      "KTI-014 affected", "MKN-203 affected", "MKS-001 unaffected", "KTI-015 unaffected",
+    ]
+    expect listed.size == 5 and listed.all(row => row.ends_with("uncertain") or definite.has(row))
+    expect rows_of("report/days.csv").size == 1 + 4 * 92 + 74
+    if run.exit_code == 0 { expect run.stdout == full_list }
+  })
 }

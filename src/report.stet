@@ -2,19 +2,24 @@
 import printf
 import time { Date }
 import ./definitions { Gauges }
-import ./evidence { Fetched }
+import ./evidence { Evidence, Fetched }
 import ./findings { Finding }
 import ./plots { Plot }
 import ./verdicts { Verdict }
 
-data Entry { plot: Plot, finding: Finding }
+pub data Entry { plot: Plot, finding: Finding }
 
-pub type Report { entries: List<Entry>, through: Date }
+pub type Report {
+  pub readonly entries: List<Entry>,
+  fetched: Fetched,
+  gauges: Gauges?,
+  through: Date,
+}
 
 pub fn Report.new(
   take plots: List<Plot>,
-  fetched: Fetched,
-  gauges: Gauges?,
+  take fetched: Fetched,
+  take gauges: Gauges?,
   through: Date,
 ) -> Report {
   var entries = List<Entry>()
@@ -24,8 +29,11 @@ pub fn Report.new(
   }
 
   entries.sort_by_int(entry => Int(entry.finding.verdict))
-  Report { entries, through }
+  Report { entries, fetched, gauges, through }
 }
+
+// This is worked out again when it's needed, since every plot's days would fill the memory.
+pub fn Report.evidence(self, plot: Plot) -> Evidence { @fetched.evidence(plot, @gauges, @through) }
 
 fn Entry.line(self) -> Text {
   caveat = if @finding.rests_on_preliminary { " (on preliminary readings)" } else { "" }
