@@ -1,5 +1,12 @@
 # Notes
 
+## Open questions
+- **Which services?** SPEC.md names none, so README.md defines two small APIs with no sign-in. A real provider will need an adapter, or a change to src/satellite.stet and src/gauges.stet.
+- **Do stages count from planting or from the rains?** The lender chooses for each crop. Counted from the rains, failed rains make a plot affected, but seed that sprouted in a false start and died isn't noticed. Counted from planting, the start of the rains is reported and doesn't decide the verdict.
+- **Does a dry run that crosses a stage's edge count?** Only its days inside the stage do. Stages may overlap, so the lender can add one that spans two.
+- **Does a gauge's final reading replace the satellite's preliminary one?** No. Finals replace preliminaries of the same source, and gauges only fill gaps. Likewise, a nearer gauge's preliminary reading comes before a farther one's final.
+- **May a definite verdict rest on preliminary readings?** Yes, so that help can be early. It's marked if it would be uncertain without them.
+
 ## Rules that must always hold
 1. A day without data is never counted as dry or as wet.
 2. A plot is called affected or unaffected only if no rain on its missing days could change that.
@@ -8,3 +15,18 @@
 5. A gauge only fills a day that the satellite missed, and only if it's permitted and near the plot.
 6. Every plot is on the list exactly once.
 7. A service that's down can make a plot uncertain, but never gives it a different definite verdict.
+
+## Other rules
+- Days after `--through` are treated as missing. So a plot can be affected in mid-season, but is unaffected only once the days to come can't make a dry spell. `--through` can't be after yesterday in Kenya.
+- If a crop's day 1 is in doubt, every possible day 1 has to give the same definite verdict by itself. That can leave a plot uncertain even though no filling of its gaps would change its verdict, and can make a reported range wider than it need be.
+- Amounts are rounded down to 0.01 mm. One below 0 or above 2,000 mm is no data.
+- A final reading with no usable amount withdraws the preliminary one.
+- A plot on the edge of a square belongs to the square to its north or east. Of gauges at the same distance, the first by id is preferred.
+- Without a `use_gauges` column, every plot may use the permitted gauges. A blank cell in it is refused.
+- One bad or repeated row refuses the whole plots file, and each is named. An unknown name in the definitions is refused too.
+- A count of days in the definitions is at most 3,660, and their dates are before the year 9900.
+- The services are told squares, gauges and dates, and never a plot's id or exact location.
+- A request is tried up to three times, for 30 seconds each. A reply that's malformed, over 16 MiB or leaves out a square counts as failed. No other source stands in for one whose request failed.
+- Nothing is kept between runs, so each one sees the latest final readings.
+- Plots are listed as affected, uncertain and then unaffected, and otherwise in the order of the file.
+- A plot's evidence begins at its planting or the earliest start of the rains, whichever is first. It ends on the last day that could matter, or at `--through` if that's sooner.
