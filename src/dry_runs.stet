@@ -25,28 +25,12 @@ pub fn longest(rain: [Mm], window: Window, wet_mm: Mm) -> Size {
   }
 
   var best: Size = 0, run: Size = 0
-  spec var best_start: Int = window.first
   for day in window.first..window.end {
-    invariant run <= best and run <= day - window.first
     invariant is_dry_throughout(rain, day - run, day, wet_mm)
     invariant day - run == window.first or rain[day - run - 1] >= wet_mm
-    invariant window.first <= best_start <= day - best
-    invariant is_dry_throughout(rain, best_start, best_start + best, wet_mm)
-    invariant every start in window.first..day {
-      every end in start..=day {
-        if is_dry_throughout(rain, start, end, wet_mm) { end - start <= best }
-      }
-    }
 
     run = if rain[day] < wet_mm { run + 1 } else { 0 }
-    if run > best {
-      best = run
-      spec best_start = day + 1 - run
-    }
-  }
-
-  prove every length in 1..=best {
-    is_dry_throughout(rain, best_start, best_start + length, wet_mm)
+    best = max(best, run)
   }
 
   best

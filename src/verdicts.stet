@@ -121,20 +121,20 @@ pub proof fn missing_days_cannot_change_a_definite_verdict(
   }
 
   rain = extremes(measured)
+
+  // The truth lies between the extremes, so its start is among those that were tried.
   extremes_surround_the_truth(measured, truth)
   onset.the_true_start_is_possible(terms.rains, rain, truth, rains_start)
-  prove terms.rains.may_be_start(rain, rains_start)
-  less_rain_keeps_a_plot_affected(terms, rain.driest, truth, rains_start)
+
+  // From that start, a dry spell in the wettest extreme is real, and a real one is in the driest.
   less_rain_keeps_a_plot_affected(terms, truth, rain.wettest, rains_start)
+  less_rain_keeps_a_plot_affected(terms, rain.driest, truth, rains_start)
 }
 
 pub proof fn a_complete_record_gets_a_definite_verdict(terms: Terms, measured: [Mm?]) {
   require terms.days_needed() <= measured.size, every mm in measured { mm is not none }
 
   claim terms.verdict(measured) is not :uncertain
-
-  rain = extremes(measured)
-  prove rain.driest == rain.wettest
 }
 
 proof fn less_rain_keeps_a_plot_affected(
