@@ -2,6 +2,8 @@
 import ./dry_runs { Window, has_dry_run }
 import ./rain { DayCount, Extremes, Mm, is_no_wetter }
 
+const days_in_the_calendar = 3_652_425  // A Date is in the years 0 to 9999.
+
 // The rains start on the first wet day of `search` that begins `over_days` days with `total_mm`
 // between them, unless the next `watch_days` days have a dry run of `false_start_dry_days`.
 pub data Rule {
@@ -11,7 +13,7 @@ pub data Rule {
   over_days: DayCount,
   watch_days: Size,
   false_start_dry_days: DayCount,
-}
+} where search.end <= days_in_the_calendar
 
 // Returns how long a record has to be to have every day that the rule looks at.
 pub fn Rule.days_needed(self) -> Int { @search.end - 1 + @over_days + @watch_days }
@@ -68,6 +70,7 @@ pub fn Rule.possible_starts(self, rain: Extremes) -> List<Size?> {
 
   var starts = List<Size?>()
   for day in @search.first..@search.end {
+    invariant starts.size <= day
     invariant every earlier in @search.first..day { not @is_met(rain.driest, earlier) }
     invariant every start: Size? {
       starts.has(start)

@@ -14,6 +14,12 @@ pub data Terms { rains: onset.Rule, planted: Size, crop: Crop }
 pub fn Terms.days_needed(self) -> Int {
   claim result >= @rains.days_needed()
 
+  // It reaches the end of every stage, however late the crop starts.
+  claim every stage in @crop.stages {
+    @planted + stage.last_day <= result
+      and (@crop.counted_from is :planting or @rains.search.end - 1 + stage.last_day <= result)
+  }
+
   latest_start = match @crop.counted_from {
     :planting => @planted
     :rains => max(@rains.search.end - 1, @planted)
@@ -86,6 +92,8 @@ fn Terms.verdict_given(self, rain: Extremes, rains_start: Size?) -> Verdict {
 // start is tried, and not just the starts of the two extremes.
 pub fn Terms.verdict(self, measured: [Mm?]) -> Verdict {
   require @days_needed() <= measured.size
+  claim never panics
+  claim terminates
   claim every start: Size? {
     if @rains.may_be_start(extremes(measured), start) {
       match result {
@@ -116,9 +124,9 @@ pub proof fn missing_days_cannot_change_a_definite_verdict(
   require terms.days_needed() <= measured.size
   require could_be(measured, truth), terms.rains.is_start(truth, rains_start)
 
-  claim if terms.verdict(measured) returns verdict {
-    verdict is :uncertain or (verdict is :affected) == terms.is_affected(truth, rains_start)
-  }
+  claim terms.verdict(measured) returns _
+  claim terms.verdict(measured) is :uncertain
+    or (terms.verdict(measured) is :affected) == terms.is_affected(truth, rains_start)
 
   rain = extremes(measured)
 
