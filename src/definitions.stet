@@ -1,6 +1,6 @@
 // The lender's definitions for one season, which are read from a JSON file.
 import json { Json }
-import time { Date }
+import time { Date, epoch_day }
 import ./crops { Crop }
 import ./dry_runs { Window }
 import ./onset
@@ -49,14 +49,33 @@ pub fn parse(text: Str) -> Definitions {
 pub data Season { first: Date, terms: Terms }
 
 pub fn Season.date(self, position: Int) -> Date {
+  claim epoch_day(result) == epoch_day(@first) + position
+
   @first.plus_days(position) else panic("a season ends before the calendar does")
 }
 
 pub fn Season.span(self) -> Span {
+  claim result.first == @first
+  claim epoch_day(result.last) - epoch_day(result.first) + 1 == @terms.days_needed()
+
   Span { first: @first, last: @date(@terms.days_needed() - 1) }
 }
 
 pub fn Definitions.season(self, crop: Crop, planted: Date) -> Season {
+  // Each position in the terms stands for the date that the lender gave.
+  spec origin = epoch_day(result.first)
+  spec rule = result.terms.rains
+  claim origin + result.terms.planted == epoch_day(planted)
+  claim origin + rule.search.first == epoch_day(@rains.start_between.first)
+  claim origin + rule.search.end - 1 == epoch_day(@rains.start_between.last)
+
+  claim result.terms.crop == crop
+    and rule.wet_mm == @wet_day_mm
+    and rule.total_mm == @rains.total_mm
+    and rule.over_days == @rains.over_days
+    and rule.watch_days == @rains.watch_days
+    and rule.false_start_dry_days == @rains.false_start_dry_days
+
   search = @rains.start_between
   first = min(planted, search.first)
   rains = onset.Rule {

@@ -1,5 +1,5 @@
 // Chooses the one source for each of a plot's days.
-import time { Date }
+import time { Date, epoch_day }
 import ./definitions { Gauges }
 import ./places { Square }
 import ./plots { Plot }
@@ -9,24 +9,67 @@ import ./readings { History, Status }
 pub type Source = satellite(Square) | gauge(NearGauge)
 pub data NearGauge { id: Text, km: F64 }
 
+// Whether the definitions and the plot both permit this gauge, and `km` is its distance, in reach.
+pub spec fn may_fill_gaps(near: NearGauge, plot: Plot, gauges: Gauges?) -> Bool {
+  plot.may_use_gauges
+    and gauges is some(rule)
+    and rule.permitted.get(near.id) is some(place)
+    and near.km == plot.location.km_to(place)
+    and near.km <= rule.max_km
+}
+
 // Returns the gauges that may fill a plot's gaps, nearest first. A tie goes by id.
 pub fn near_gauges(plot: Plot, gauges: Gauges?) -> List<NearGauge> {
-  claim every near in result {
-    plot.may_use_gauges
-      and gauges is some(rule)
-      and rule.permitted.get(near.id) is some(place)
-      and plot.location.km_to(place) <= rule.max_km
+  claim every near in result { may_fill_gaps(near, plot, gauges) }
+
+  // None is left out.
+  claim if plot.may_use_gauges and gauges is some(rule) {
+    every id, place in rule.permitted {
+      if plot.location.km_to(place) <= rule.max_km {
+        any near in result { near.id == id }
+      }
+    }
+  }
+
+  // The order is strict, so none is listed twice.
+  claim every at, later in result {
+    every earlier in result[..at] {
+      earlier.km < later.km or (earlier.km == later.km and earlier.id < later.id)
+    }
   }
 
   if not plot.may_use_gauges { return [] }
   rule = gauges else return []
   var found = List<NearGauge>()
   for id, place in rule.permitted {
+    invariant every near in found { not _rest.has(near.id) and may_fill_gaps(near, plot, gauges) }
+    invariant every at, later in found {
+      every earlier in found[..at] { earlier.id != later.id }
+    }
+
     km = plot.location.km_to(place)
     if km <= rule.max_km { found.push(NearGauge { id, km }) }
   }
 
+  spec unsorted = found
   found.sort_by(near => (near.km, near.id[..]))
+  prove every near in found { near.km <= rule.max_km }
+  prove every near in unsorted {
+    any other in found { other.id == near.id }
+  }
+
+  prove every at, later in found {
+    every earlier in found[..at] { earlier.id != later.id }
+  }
+
+  prove every at, later in found {
+    every earlier in found[..at] { earlier.km <= later.km }
+  }
+
+  prove every at, later in found {
+    every earlier in found[..at] { earlier.km < later.km or earlier.id <= later.id }
+  }
+
   found
 }
 
@@ -99,6 +142,21 @@ pub proof fn an_outage_only_hides_days(
 pub data Evidence { sources: List<Source>, days: List<Day> }
 
 pub fn Fetched.evidence(self, plot: Plot, gauges: Gauges?, through: Date) -> Evidence {
+  // The satellite comes first, and then the near gauges in their order.
+  spec nearby = near_gauges(plot, gauges)
+  claim result.sources.size == 1 + nearby.size
+  claim result.sources[0] is :satellite(square) and square == plot.location.square()
+  claim every at, near in nearby {
+    result.sources[1 + at] is :gauge(listed) and identical(listed, near)
+  }
+
+  // Each position has its own date's reading, unless that date is after `through`.
+  claim result.days.size == plot.season.terms.days_needed()
+  claim every position, day in result.days {
+    date = plot.season.date(position)
+    if date > through { day is :to_come } else { day == @day(result.sources, date) }
+  }
+
   var sources: List<Source> = [:satellite(plot.location.square())]
   for near in near_gauges(plot, gauges) { sources.push(:gauge(near)) }
 
