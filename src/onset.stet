@@ -67,6 +67,7 @@ pub spec fn Rule.may_be_start(self, rain: Extremes, start: Size?) -> Bool {
 pub fn Rule.possible_starts(self, rain: Extremes) -> List<Size?> {
   require @days_needed() <= rain.driest.size, @days_needed() <= rain.wettest.size
   claim every start: Size? { result.has(start) == @may_be_start(rain, start) }
+  claim if is_no_wetter(rain.driest, rain.wettest) { not result.is_empty() }
 
   var starts = List<Size?>()
   for day in @search.first..@search.end {
@@ -75,6 +76,10 @@ pub fn Rule.possible_starts(self, rain: Extremes) -> List<Size?> {
     invariant every start: Size? {
       starts.has(start)
         == (start is some(seen) and @search.first <= seen < day and @is_met(rain.wettest, seen))
+    }
+
+    proof if is_no_wetter(rain.driest, rain.wettest) {
+      more_rain_still_meets(self, rain.driest, rain.wettest, day)
     }
 
     if @accepts(rain.wettest, day) { starts.push(day) }
@@ -97,4 +102,25 @@ pub proof fn the_true_start_is_possible(rule: Rule, rain: Extremes, truth: [Mm],
   }
 
   if start is some(day) { more_rain_still_meets(rule, truth, rain.wettest, day) }
+}
+
+pub proof fn narrower_extremes_add_no_start(
+  rule: Rule,
+  wide: Extremes,
+  narrow: Extremes,
+  start: Size?,
+) {
+  require wide.surround(narrow.driest), wide.surround(narrow.wettest)
+
+  claim if rule.may_be_start(narrow, start) { rule.may_be_start(wide, start) }
+
+  prove every day in rule.search.first..rule.search.end {
+    if rule.is_met(wide.driest, day) { rule.is_met(narrow.driest, day) }
+  } by {
+    more_rain_still_meets(rule, wide.driest, narrow.driest, day)
+  }
+
+  if start is some(day) {
+    more_rain_still_meets(rule, narrow.wettest, wide.wettest, day)
+  }
 }

@@ -20,6 +20,12 @@ pub spec fn could_be(measured: [Mm?], truth: [Mm]) -> Bool {
   }
 }
 
+// Whether `more` has every amount that `fewer` has.
+pub spec fn only_fills_gaps(fewer: [Mm?], more: [Mm?]) -> Bool {
+  more.size == fewer.size
+    and every day in 0..fewer.size { fewer[day] is none or more[day] == fewer[day] }
+}
+
 pub spec fn is_no_wetter(drier: [Mm], wetter: [Mm]) -> Bool {
   drier.size == wetter.size and every day in 0..drier.size { drier[day] <= wetter[day] }
 }

@@ -2,7 +2,9 @@
 import ./crops { Crop, Stage }
 import ./dry_runs { has_dry_run }
 import ./onset
-import ./rain { Extremes, Mm, could_be, extremes, extremes_surround_the_truth, is_no_wetter }
+import ./rain {
+  Extremes, Mm, could_be, extremes, extremes_surround_the_truth, is_no_wetter, only_fills_gaps,
+}
 
 // In the order that field officers need them.
 pub type Verdict = affected | uncertain | unaffected
@@ -104,8 +106,24 @@ pub fn Terms.verdict(self, measured: [Mm?]) -> Verdict {
     }
   }
 
+  // It's uncertain only if a possible start leaves room for a dry spell, and one for none.
+  claim if result is :uncertain {
+    any start: Size? {
+      @rains.may_be_start(extremes(measured), start)
+        and @is_affected(extremes(measured).driest, start)
+    }
+  }
+
+  claim if result is not :affected {
+    any start: Size? {
+      @rains.may_be_start(extremes(measured), start)
+        and not @is_affected(extremes(measured).wettest, start)
+    }
+  }
+
   rain = extremes(measured)
   starts = @rains.possible_starts(rain)
+  prove is_no_wetter(rain.driest, rain.wettest)
   if starts.all(start => @verdict_given(rain, start) is :affected) { return :affected }
   if starts.all(start => @verdict_given(rain, start) is :unaffected) { return :unaffected }
   :uncertain
@@ -137,6 +155,36 @@ pub proof fn missing_days_cannot_change_a_definite_verdict(
   // From that start, a dry spell in the wettest extreme is real, and a real one is in the driest.
   less_rain_keeps_a_plot_affected(terms, truth, rain.wettest, rains_start)
   less_rain_keeps_a_plot_affected(terms, rain.driest, truth, rains_start)
+}
+
+// Readings that arrive for some of the missing days never change a definite verdict, or even put it
+// back in doubt.
+pub proof fn filling_gaps_keeps_a_definite_verdict(terms: Terms, fewer: [Mm?], more: [Mm?]) {
+  require terms.days_needed() <= fewer.size, only_fills_gaps(fewer, more)
+
+  claim terms.verdict(fewer) is :uncertain or terms.verdict(more) == terms.verdict(fewer)
+
+  wide = extremes(fewer)
+  narrow = extremes(more)
+  extremes_surround_the_truth(fewer, narrow.driest)
+  extremes_surround_the_truth(fewer, narrow.wettest)
+  prove is_no_wetter(narrow.driest, narrow.wettest)
+  starts = terms.rains.possible_starts(narrow)
+  prove starts.has(starts[0])
+  prove terms.rains.may_be_start(narrow, starts[0])
+  prove every start: Size? {
+    if terms.rains.may_be_start(narrow, start) {
+      terms.rains.may_be_start(wide, start)
+        and (terms.is_affected(narrow.wettest, start) or not terms.is_affected(wide.wettest, start))
+        and (terms.is_affected(wide.driest, start) or not terms.is_affected(narrow.driest, start))
+        and (terms.is_affected(wide.driest, start) or not terms.is_affected(narrow.wettest, start))
+    }
+  } by {
+    onset.narrower_extremes_add_no_start(terms.rains, wide, narrow, start)
+    less_rain_keeps_a_plot_affected(terms, narrow.wettest, wide.wettest, start)
+    less_rain_keeps_a_plot_affected(terms, wide.driest, narrow.driest, start)
+    less_rain_keeps_a_plot_affected(terms, wide.driest, narrow.wettest, start)
+  }
 }
 
 pub proof fn a_complete_record_gets_a_definite_verdict(terms: Terms, measured: [Mm?]) {
