@@ -4,7 +4,7 @@ import ./definitions { Gauges }
 import ./places { Square }
 import ./plots { Plot }
 import ./rain { Mm }
-import ./readings { History, Status }
+import ./readings { Answer, History, Status }
 
 pub type Source = satellite(Square) | gauge(NearGauge)
 pub data NearGauge { id: Text, km: F64 }
@@ -74,13 +74,19 @@ pub fn near_gauges(plot: Plot, gauges: Gauges?) -> List<NearGauge> {
 }
 
 // What the services sent. A source that couldn't be fetched has no entry.
-pub data Fetched { squares: Map<Square, History>, gauges: Map<Text, History> = Map() }
+pub data Fetched { squares: Map<Square, Answer>, gauges: Map<Text, Answer> = Map() }
 
-fn Fetched.history(self, source: Source) -> read History? {
+pub fn Fetched.answer(self, source: Source) -> read Answer? {
   match source {
     :satellite(square) => @squares.get(square)
     :gauge(near) => @gauges.get(near.id)
   }
+}
+
+// Returns a source's readings, if it answered a request that had this date.
+fn Fetched.history(self, source: Source, date: Date) -> read History? {
+  answer = try @answer(source)
+  if answer.asked.has(date) { answer.history } else { none }
 }
 
 // `source` is a position in the plot's list of sources.
@@ -89,17 +95,17 @@ pub data Measurement { source: Size, mm: Mm, status: Status }
 pub type Day = measured(Measurement) | no_data | not_fetched | to_come
 
 spec fn Fetched.lacks(self, source: Source, date: Date) -> Bool {
-  history = @history(source) else return false
+  history = @history(source, date) else return false
   reading = history.get(date) else return true
   reading.mm is none
 }
 
-// Takes the first source that has an amount. It doesn't look past one that couldn't be fetched,
-// which may have an amount that says otherwise.
+// Takes the first source that has an amount. It doesn't look past one that couldn't be fetched
+// or wasn't asked for this date, which may have an amount that says otherwise.
 fn Fetched.day(self, sources: [Source], date: Date) -> Day {
   claim if result is :measured(used) {
     used.source < sources.size
-      and @history(sources[used.source]) is some(history)
+      and @history(sources[used.source], date) is some(history)
       and history.get(date) is some(reading)
       and reading.mm == some(used.mm)
       and reading.status == used.status
@@ -109,12 +115,12 @@ fn Fetched.day(self, sources: [Source], date: Date) -> Day {
   claim (result is :no_data) == every source in sources { @lacks(source, date) }
   claim if result is not :measured(_) | :no_data {
     result is :not_fetched and any at, source in sources {
-      @history(source) is none and every better in sources[..at] { @lacks(better, date) }
+      @history(source, date) is none and every better in sources[..at] { @lacks(better, date) }
     }
   }
 
   for position, source in sources {
-    history = @history(source) else return :not_fetched
+    history = @history(source, date) else return :not_fetched
     if history.get(date) is some(reading) and reading.mm is some(mm) {
       return :measured(Measurement { source: position, mm, status: reading.status })
     }
@@ -130,8 +136,8 @@ pub proof fn an_outage_only_hides_days(
   date: Date,
 ) {
   require every source in sources {
-    some_down.history(source) is none
-      or identical(some_down.history(source), all_up.history(source))
+    some_down.history(source, date) is none
+      or identical(some_down.history(source, date), all_up.history(source, date))
   }
 
   claim some_down.day(sources, date) is :not_fetched

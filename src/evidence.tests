@@ -2,6 +2,7 @@ import ./places { Latitude, Location }
 import ./readings { Reading }
 import ./samples { date, plots_of }
 import ./sketches
+import ./spans { Span }
 
 fn at(latitude: Latitude) -> Location { Location { latitude, longitude: 37.0 } }
 
@@ -17,23 +18,26 @@ fn gauges() -> Gauges {
 
 fn plot(use_gauges: Str = "yes") -> Plot { plots_of("a,0,37,beans,2026-10-01,{use_gauges}")[0] }
 
-fn history_of(sketch: Str) -> History {
+fn answer_of(sketch: Str) -> Answer {
   dates = date("2026-10-01").through(date("2026-10-31"))
   var all = List<Reading>()
   for day, mm in sketches.measured(sketch) {
     all.push(Reading { date: dates[day], status: :final, mm })
   }
 
-  readings.settle(all)
+  Answer {
+    asked: Span { first: dates[0], last: dates[sketch.size - 1] },
+    history: readings.settle(all),
+  }
 }
 
 fn all_up() -> Fetched {
   var fetched = Fetched { squares: Map() }
-  fetched.squares[plot().location.square()] = history_of(".???R")
-  fetched.gauges["near a"] = history_of("rr??r")
-  fetched.gauges["near b"] = history_of("ww??w")
-  fetched.gauges["far"] = history_of("RRR?R")
-  fetched.gauges["too far"] = history_of("RRRRR")
+  fetched.squares[plot().location.square()] = answer_of(".???R")
+  fetched.gauges["near a"] = answer_of("rr??r")
+  fetched.gauges["near b"] = answer_of("ww??w")
+  fetched.gauges["far"] = answer_of("RRR?R")
+  fetched.gauges["too far"] = answer_of("RRRRR")
   fetched
 }
 
@@ -66,4 +70,17 @@ test "nothing stands in for a source that couldn't be fetched" {
 
   fetched.squares = Map()
   expect first_days(fetched)[..4].all(day => day is :not_fetched)
+}
+
+test "nothing stands in for a source on a date that it wasn't asked for" {
+  var fetched = all_up()
+  fetched.gauges["near a"] = answer_of("rr")
+  expect first_days(fetched)
+    == [from_source(0, 0), from_source(1, 10), :not_fetched, :not_fetched, :to_come]
+
+  // A reading that was sent unasked may have come without the final one that replaces it.
+  second = Span { first: date("2026-10-02"), last: date("2026-10-02") }
+  fetched.squares[plot().location.square()] = Answer { ..answer_of("www"), asked: second }
+  expect first_days(fetched)
+    == [:not_fetched, from_source(0, 1), :not_fetched, :not_fetched, :to_come]
 }

@@ -6,7 +6,7 @@ import web
 import ./definitions { Gauges }
 import ./evidence { Fetched, near_gauges }
 import ./plots { Plot }
-import ./readings { History }
+import ./readings { Answer }
 import ./services { SentReading }
 import ./spans { Span }
 
@@ -36,25 +36,25 @@ pub fn plan(plots: [Plot], rule: Gauges?, fetched: Fetched, through: Date) -> Ma
 
 data Reply is Json { readings: List<SentReading> }
 
-fn history(api: web.Client, id: Str, span: Span) -> History {
+fn ask(api: web.Client, id: Str, span: Span) -> Answer {
   reply = api.get_json<Reply>("/readings?gauge={id}&from={span.first}&to={span.last}")
-  services.history(reply.readings)
+  services.answer(span, reply.readings)
 }
 
 // A request that fails is logged, and its gauge is left out of the result.
-pub fn fetch(api: web.Client, wanted: Map<Text, Span>) -> Map<Text, History> {
+pub fn fetch(api: web.Client, wanted: Map<Text, Span>) -> Map<Text, Answer> {
   requests = wanted.entry_list()
   replies = tasks.map(requests, max_tasks: services.calls_at_once, request => {
-    some(history(api, request.key, request.value)) catch e {
+    some(ask(api, request.key, request.value)) catch e {
       Log.line("rainfall: no readings from gauge {request.key}: {e}")
       none
     }
   })
 
-  var histories = Map<Text, History>()
+  var answers = Map<Text, Answer>()
   for at, reply in take replies {
-    if reply is some(found) { histories[requests[at].key] = found }
+    if reply is some(found) { answers[requests[at].key] = found }
   }
 
-  histories
+  answers
 }

@@ -7,7 +7,9 @@ fn planned(rows: Str, missed: [Int]) -> List<Text> {
   through = date("2026-10-09")
   seen = date("2026-10-01").through(through).filter(day => not missed.has(day.day))
   sent = seen.map(day => Reading { date: day, status: :final, mm: 0 })
-  squares = Map.of(plots, plot => (plot.location.square(), readings.settle(sent)))
+  asked = Span { first: date("2026-10-01"), last: through }
+  answer = Answer { asked, history: readings.settle(sent) }
+  squares = Map.of(plots, plot => (plot.location.square(), answer))
   plan(plots, example_rules().gauges, Fetched { squares }, through)
     .map((id, span) => "{id}: {span.text()}")
 }
@@ -25,10 +27,10 @@ test "a gauge that fails is left out, and the others are kept" {
   body = `{"readings": [{"date": "2026-10-03", "mm": 7, "status": "preliminary"}]}`
   var http = web.FakeHttp { replies: [web.reply(404), web.reply(200, body)] }
   with Http = edit http {
-    histories =
+    answers =
       fetch(services.client("https://gauges.example"), Map.of_pairs([("a", day), ("b", day)]))
-    expect histories.keys() == ["b"]
-    expect histories.values()[0].values()
+    expect answers.keys() == ["b"] and answers.values()[0].asked == day
+    expect answers.values()[0].history.values()
       == [Reading { date: day.first, status: :preliminary, mm: 7 }]
   }
 }

@@ -1,6 +1,7 @@
 // Settles what one source, a satellite square or a gauge, says about each day.
 import time { Date }
 import ./rain { Mm }
+import ./spans { Span }
 
 pub type Status = preliminary | final
 
@@ -9,6 +10,9 @@ pub data Reading { date: Date, status: Status, mm: Mm? }
 
 // The one reading that stands for each date.
 pub type History = Map<Date, Reading>
+
+// What a source said about the dates that it was asked for. It says nothing of any others.
+pub data Answer { asked: Span, history: History }
 
 spec fn stands(kept: Reading, all: [Reading]) -> Bool {
   is_final = any reading in all { reading.date == kept.date and reading.status is :final }

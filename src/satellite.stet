@@ -6,7 +6,7 @@ import time { Date }
 import web
 import ./places { Square }
 import ./plots { Plot }
-import ./readings { History }
+import ./readings { Answer }
 import ./services { SentReading }
 import ./spans { Span }
 
@@ -36,30 +36,30 @@ fn plan(plots: [Plot], through: Date) -> List<Request> {
 
 data Reply is Json { squares: Map<Text, List<SentReading>> }
 
-fn Request.send(self, api: web.Client) -> List<(Square, History)> {
+fn Request.send(self, api: web.Client) -> List<(Square, Answer)> {
   names = @squares.map(square => square.name()).join(",")
   reply = api.get_json<Reply>("/rainfall?squares={names}&from={@span.first}&to={@span.last}")
 
   // Leaving a square out isn't the same as saying that it has no readings, which lets gauges in.
   @squares.map(square => {
     sent = reply.squares.get(square.name()) else fail error.other("the reply leaves out a square")
-    (square, services.history(sent))
+    (square, services.answer(@span, sent))
   })
 }
 
 // A request that fails is logged, and its squares are left out of the result.
-pub fn fetch(api: web.Client, plots: [Plot], through: Date) -> Map<Square, History> {
+pub fn fetch(api: web.Client, plots: [Plot], through: Date) -> Map<Square, Answer> {
   replies = tasks.map(plan(plots, through), max_tasks: services.calls_at_once, request => {
     request.send(api) catch e {
       Log.line("rainfall: no satellite readings for {request.squares.size} of the squares: {e}")
-      List<(Square, History)>()
+      List<(Square, Answer)>()
     }
   })
 
-  var histories = Map<Square, History>()
+  var answers = Map<Square, Answer>()
   for reply in take replies {
-    for (square, history) in take reply { histories[square] = history }
+    for (square, answer) in take reply { answers[square] = answer }
   }
 
-  histories
+  answers
 }

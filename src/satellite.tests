@@ -30,7 +30,7 @@ test "one request covers each plot, and there are as few as can be" (
   }
 }
 
-fn fetched(replies: [(u16, Str)]) -> Map<Square, History> {
+fn fetched(replies: [(u16, Str)]) -> Map<Square, Answer> {
   var http = web.FakeHttp { replies: replies.map(((status, body)) => web.reply(status, body)) }
   api = services.client("https://satellite.example")
   with Http = edit http { fetch(api, plots_of(neighbours), date("2026-10-05")) }
@@ -38,8 +38,9 @@ fn fetched(replies: [(u16, Str)]) -> Map<Square, History> {
 
 test "a request that fails once is made again" {
   body = `{"squares": {"-1.525:37.275": [{"date": "2026-10-01", "mm": 4.5, "status": "final"}]}}`
-  histories = fetched([(500, ""), (200, body)])
-  expect histories.values()[0].values()[0].mm == 4.5
+  answers = fetched([(500, ""), (200, body)])
+  expect answers.values()[0].history.values()[0].mm == 4.5
+  expect answers.values()[0].asked.text() == "2026-10-01 to 2026-10-05"
 }
 
 test "a reply that can't be trusted gives no history, and an empty one gives an empty history" {

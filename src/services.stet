@@ -3,7 +3,8 @@ import json { Json }
 import time { Date }
 import web
 import ./rain { Hundredths, Mm }
-import ./readings { Reading, Status }
+import ./readings { Answer, Reading, Status }
+import ./spans { Span }
 
 pub const calls_at_once = 4
 
@@ -21,12 +22,14 @@ pub SentReading is Json
 // day that's just under the lender's threshold dry.
 fn usable_mm(sent: F64?) -> Mm? { Mm.of(try Hundredths.from_float(try sent, :floor)) }
 
-pub fn history(sent: [SentReading]) -> readings.History {
-  readings.settle(sent.map(one => Reading {
+pub fn answer(asked: Span, sent: [SentReading]) -> Answer {
+  history = readings.settle(sent.map(one => Reading {
     date: one.date,
     status: one.status,
     mm: usable_mm(one.mm),
   }))
+
+  Answer { asked, history }
 }
 
 test usable_mm {
