@@ -48,7 +48,13 @@ pub fn parse(text: Str) -> Definitions {
 // The days that one plot's verdict may depend on, and the terms that it's judged by.
 pub data Season { first: Date, terms: Terms }
 
+// The date of a position, for claims. Unlike `date`, it can't panic.
+pub spec fn Season.date_at(self, position: Int) -> Date {
+  time.date_of_epoch_day(epoch_day(@first) + position)
+}
+
 pub fn Season.date(self, position: Int) -> Date {
+  claim result == @date_at(position)
   claim epoch_day(result) == epoch_day(@first) + position
 
   @first.plus_days(position) else panic("a season ends before the calendar does")

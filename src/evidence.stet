@@ -1,9 +1,9 @@
 // Chooses the one source for each of a plot's days.
 import time { Date, epoch_day }
-import ./definitions { Gauges }
+import ./definitions { Gauges, Season }
 import ./places { Square }
 import ./plots { Plot }
-import ./rain { Mm }
+import ./rain { Mm, only_fills_gaps }
 import ./readings { Answer, History, Status }
 
 pub type Source = satellite(Square) | gauge(NearGauge)
@@ -144,33 +144,74 @@ pub proof fn an_outage_only_hides_days(
     or some_down.day(sources, date) == all_up.day(sources, date)
 }
 
+// Whether two runs got the same reading wherever both got an answer. They may have asked for
+// different dates, since an outage of the satellite changes what the gauges are asked.
+pub spec fn Fetched.agrees_with(self, other: Fetched) -> Bool {
+  every source: Source {
+    every date: Date {
+      if @history(source, date) is some(ours) and other.history(source, date) is some(theirs) {
+        ours.get(date) == theirs.get(date)
+      }
+    }
+  }
+}
+
+proof fn runs_agree_on_a_day_that_both_fetched(
+  one: Fetched,
+  other: Fetched,
+  sources: [Source],
+  date: Date,
+) {
+  require one.agrees_with(other)
+
+  claim one.day(sources, date) is :not_fetched
+    or other.day(sources, date) is :not_fetched
+    or one.day(sources, date) == other.day(sources, date)
+}
+
 // A plot's sources, best first, and each day of its season.
 pub data Evidence { sources: List<Source>, days: List<Day> }
 
-pub fn Fetched.evidence(self, plot: Plot, gauges: Gauges?, through: Date) -> Evidence {
-  // The satellite comes first, and then the near gauges in their order.
+// The satellite comes first, and then the near gauges in their order.
+pub fn sources_of(plot: Plot, gauges: Gauges?) -> List<Source> {
   spec nearby = near_gauges(plot, gauges)
-  claim result.sources.size == 1 + nearby.size
-  claim result.sources[0] is :satellite(square) and square == plot.location.square()
-  claim every at, near in nearby {
-    result.sources[1 + at] is :gauge(listed) and identical(listed, near)
-  }
-
-  // Each position has its own date's reading, unless that date is after `through`.
-  claim result.days.size == plot.season.terms.days_needed()
-  claim every position, day in result.days {
-    date = plot.season.date(position)
-    if date > through { day is :to_come } else { day == @day(result.sources, date) }
-  }
+  claim result.size == 1 + nearby.size
+  claim result[0] is :satellite(square) and square == plot.location.square()
+  claim every at, near in nearby { result[1 + at] is :gauge(listed) and identical(listed, near) }
 
   var sources: List<Source> = [:satellite(plot.location.square())]
   for near in near_gauges(plot, gauges) { sources.push(:gauge(near)) }
+  sources
+}
 
+// Whether each of a season's positions has its own date's reading, unless that's after `through`.
+pub spec fn Evidence.is_from(self, fetched: Fetched, season: Season, through: Date) -> Bool {
+  @days.size == season.terms.days_needed() and every position, day in @days {
+    date = season.date_at(position)
+    if date > through { day is :to_come } else { day == fetched.day(@sources, date) }
+  }
+}
+
+pub fn Fetched.evidence(self, plot: Plot, gauges: Gauges?, through: Date) -> Evidence {
+  claim identical(result.sources, sources_of(plot, gauges))
+  claim result.is_from(self, plot.season, through)
+
+  // A gauge is never used without permission, or unless the satellite said that it had no amount.
+  claim every position, day in result.days {
+    if day is :measured(used) and result.sources[used.source] is :gauge(near) {
+      may_fill_gaps(near, plot, gauges)
+        and @lacks(:satellite(plot.location.square()), plot.season.date_at(position))
+    }
+  }
+
+  sources = sources_of(plot, gauges)
   span = plot.season.span()
-  days = span.first.through(span.last).map(date => {
-    if date > through { Day.to_come } else { @day(sources, date) }
-  })
+  dates = span.first.through(span.last)
+  prove every position, date in dates { date == plot.season.date_at(position) } by {
+    time.epoch_day_round_trip(date)
+  }
 
+  days = dates.map(date => if date > through { Day.to_come } else { @day(sources, date) })
   Evidence { sources, days }
 }
 
@@ -181,4 +222,30 @@ pub fn Evidence.amounts(self) -> List<Mm?> {
   }
 
   @days.map(day => if day is :measured(used) { some(used.mm) } else { none })
+}
+
+pub proof fn a_complete_run_only_fills_gaps(
+  some_down: Fetched,
+  partial: Evidence,
+  all_up: Fetched,
+  complete: Evidence,
+  season: Season,
+  through: Date,
+) {
+  require some_down.agrees_with(all_up), identical(partial.sources, complete.sources)
+  require partial.is_from(some_down, season, through), complete.is_from(all_up, season, through)
+  require not complete.days.has(:not_fetched)
+
+  claim only_fills_gaps(partial.amounts(), complete.amounts())
+
+  prove every position, day in partial.days {
+    day is :not_fetched or day == complete.days[position]
+  } by {
+    runs_agree_on_a_day_that_both_fetched(
+      some_down,
+      all_up,
+      partial.sources,
+      season.date_at(position),
+    )
+  }
 }

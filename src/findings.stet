@@ -1,7 +1,9 @@
 // Gives a plot its verdict, and explains it in a field officer's words.
+import time { Date }
 import ./crops { Stage }
-import ./definitions { Season }
-import ./evidence { Day, Evidence }
+import ./definitions { Gauges, Season }
+import ./evidence { Day, Evidence, Fetched, a_complete_run_only_fills_gaps }
+import ./plots { Plot }
 import ./rain { Extremes, extremes }
 import ./verdicts { RunLength, Terms, Verdict }
 
@@ -141,4 +143,36 @@ fn describe_runs(terms: Terms, rain: Extremes, starts: CropStarts) -> Text {
   })
 
   runs.join("; ")
+}
+
+// ## What's proved of a finding
+
+// Whichever requests fail, a plot is uncertain or has the verdict of a run that fetched all its
+// days.
+pub proof fn an_outage_cannot_change_a_definite_verdict(
+  some_down: Fetched,
+  all_up: Fetched,
+  plot: Plot,
+  gauges: Gauges?,
+  through: Date,
+) {
+  require some_down.agrees_with(all_up)
+
+  claim if some_down.evidence(plot, gauges, through) returns partial
+      and all_up.evidence(plot, gauges, through) returns complete
+      and not complete.days.has(:not_fetched) {
+    verdict = plot.season.terms.verdict(partial.amounts())
+    verdict is :uncertain or verdict == plot.season.terms.verdict(complete.amounts())
+  }
+
+  if some_down.evidence(plot, gauges, through) returns partial
+      and all_up.evidence(plot, gauges, through) returns complete
+      and not complete.days.has(:not_fetched) {
+    a_complete_run_only_fills_gaps(some_down, partial, all_up, complete, plot.season, through)
+    verdicts.filling_gaps_keeps_a_definite_verdict(
+      plot.season.terms,
+      partial.amounts(),
+      complete.amounts(),
+    )
+  }
 }
