@@ -94,7 +94,8 @@ pub data Measurement { source: Size, mm: Mm, status: Status }
 
 pub type Day = measured(Measurement) | no_data | not_fetched | to_come
 
-spec fn Fetched.lacks(self, source: Source, date: Date) -> Bool {
+// Whether a source was asked for this date, and answered with no amount.
+pub spec fn Fetched.lacks(self, source: Source, date: Date) -> Bool {
   history = @history(source, date) else return false
   reading = history.get(date) else return true
   reading.mm is none

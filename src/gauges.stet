@@ -4,7 +4,7 @@ import tasks
 import time { Date }
 import web
 import ./definitions { Gauges }
-import ./evidence { Fetched, near_gauges }
+import ./evidence { Fetched, NearGauge, near_gauges }
 import ./plots { Plot }
 import ./readings { Answer }
 import ./services { SentReading }
@@ -12,6 +12,13 @@ import ./spans { Span }
 
 // Returns the span from the first to the last day for which the satellite said it had no amount.
 fn satellite_gaps(plot: Plot, fetched: Fetched, through: Date) -> Span? {
+  claim every position in 0..plot.season.terms.days_needed() {
+    date = plot.season.date_at(position)
+    if date <= through and fetched.lacks(:satellite(plot.location.square()), date) {
+      result is some(gaps) and gaps.has(date)
+    }
+  }
+
   days = fetched.evidence(plot, none, through).days
   first = try days.find_where(day => day is :no_data)
   last = try days.find_last_where(day => day is :no_data)
@@ -20,18 +27,41 @@ fn satellite_gaps(plot: Plot, fetched: Fetched, through: Date) -> Span? {
 
 // Returns the dates to ask of each gauge that may fill a gap.
 pub fn plan(plots: [Plot], rule: Gauges?, fetched: Fetched, through: Date) -> Map<Text, Span> {
-  var wanted = Map<Text, Span>()
-  for plot in plots {
-    nearby = near_gauges(plot, rule)
-    if nearby.is_empty() { continue }
-    gaps = satellite_gaps(plot, fetched, through) else continue
-    for near in nearby {
-      edit so_far = wanted.get_or_insert(near.id, gaps)
-      so_far = so_far.joined(gaps)
+  // Every gauge that a plot may use is asked about all of that plot's gaps.
+  claim every plot in plots {
+    every near in near_gauges(plot, rule) {
+      if satellite_gaps(plot, fetched, through) is some(gaps) {
+        result.get(near.id) is some(asked) and asked.covers(gaps)
+      }
     }
   }
 
+  var wanted = Map<Text, Span>()
+  for at, plot in plots {
+    invariant every done in plots[..at] {
+      every near in near_gauges(done, rule) {
+        if satellite_gaps(done, fetched, through) is some(gaps) {
+          wanted.get(near.id) is some(asked) and asked.covers(gaps)
+        }
+      }
+    }
+
+    nearby = near_gauges(plot, rule)
+    if nearby.is_empty() { continue }
+    gaps = satellite_gaps(plot, fetched, through) else continue
+    want_from_each(edit wanted, nearby, gaps)
+  }
+
   wanted
+}
+
+fn want_from_each(edit wanted: Map<Text, Span>, nearby: [NearGauge], gaps: Span) {
+  claim every near in nearby { wanted.get(near.id) is some(now) and now.covers(gaps) }
+  claim every id: Text {
+    if (old wanted).get(id) is some(was) { wanted.get(id) is some(now) and now.covers(was) }
+  }
+
+  for near in nearby { spans.widen(edit wanted, near.id, gaps) }
 }
 
 data Reply is Json { readings: List<SentReading> }

@@ -22,6 +22,20 @@ test "a gauge is asked only about gaps that it may fill" {
   expect planned("b,2,37,maize,2026-10-05,yes", [3]).is_empty()
 }
 
+test "a gauge that two plots share is asked about the gaps of both" {
+  plots = plots_of("a,-1.57,37.24,maize,2026-10-05,yes\nb,-1.57,37.26,maize,2026-10-05,yes")
+  asked = Span { first: date("2026-10-01"), last: date("2026-10-09") }
+  var fetched = Fetched { squares: Map() }
+  for at, missed in each([2, 7], [7, 2]) {
+    seen = asked.first.through(asked.last).filter(day => day.day != missed)
+    history = readings.settle(seen.map(day => Reading { date: day, status: :final, mm: 0 }))
+    fetched.squares[plots[at].location.square()] = Answer { asked, history }
+  }
+
+  expect plan(plots, example_rules().gauges, fetched, asked.last).map((_, span) => span.text())
+    == ["2026-10-02 to 2026-10-07"]
+}
+
 test "a gauge that fails is left out, and the others are kept" {
   day = Span { first: date("2026-10-03"), last: date("2026-10-03") }
   body = `{"readings": [{"date": "2026-10-03", "mm": 7, "status": "preliminary"}]}`
