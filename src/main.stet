@@ -114,6 +114,11 @@ fn publish(found: Report, out: cli.File) {
 }
 
 fn run(options: Options) {
+  // The report that's published has exactly the plots that were read.
+  claim before publish(found, _) {
+    last plots.parse returned all and is_permutation(found.entries.map(entry => entry.plot), all)
+  }
+
   through = last_day(options.through, Clock.now())
   rules = read_definitions(options.definitions)
   all = read_plots(options.plots, rules)

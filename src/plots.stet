@@ -36,6 +36,16 @@ type PlotId = Text where not it.is_empty(), "can't be blank"
 data BadRow { reason: Text }
 
 fn Row.to_plot(self, rules: Definitions) -> Plot {
+  // A plot has its own row's place and permission, and is judged by its own crop and planting date.
+  claim if succeeds {
+    result.id == @plot
+      and result.location.latitude == @latitude
+      and result.location.longitude == @longitude
+      and result.may_use_gauges == (@use_gauges is :yes)
+      and rules.crops.get(@crop) is some(crop)
+      and result.season == rules.season(crop, @planted)
+  }
+
   crop = rules.crops.get(@crop) else fail BadRow { reason: "crop: \"{@crop}\" isn't defined" }
   if not rules.planting.has(@planted) {
     fail BadRow { reason: "planted: must be from {rules.planting.text()}" }
@@ -68,8 +78,18 @@ fn open(text: Str) -> csv.Reader {
 }
 
 fn read_rows(take reader: csv.Reader, rules: Definitions) -> List<Plot> {
+  // Each row that's read gives one plot. Only the last call of `next` finds no row.
+  claim if succeeds {
+    result.size == csv.Reader.next.calls.size - 1 and last csv.Reader.next returned false
+  }
+
+  claim if succeeds { result.all_distinct(plot => plot.id) }
+
   var plots = List<Plot>(), problems = List<Text>(), lines = Map<Text, Int>()
   while reader.next() {
+    invariant plots.size + problems.size == csv.Reader.next.calls.size
+    invariant plots.all_distinct(plot => plot.id) and every plot in plots { lines.has(plot.id) }
+
     {
       row = reader.decode<Row>(csv.RecordOptions {
         allow_missing: ["use_gauges"],
@@ -94,5 +114,7 @@ fn read_rows(take reader: csv.Reader, rules: Definitions) -> List<Plot> {
 
 // One bad row refuses the whole file, since skipping it would leave a farmer off the list.
 pub fn parse(text: Str, rules: Definitions) -> List<Plot> {
+  claim if succeeds { last read_rows returned all and identical(all, result) }
+
   read_rows(open(text), rules) catch csv.ParseError(e) { fail Invalid { problems: ["{e}"] } }
 }

@@ -15,6 +15,14 @@ pub type Report {
   gauges: Gauges?,
   through: Date,
 }
+  // Each plot has its own finding, from its own evidence.
+  claim every entry in @entries {
+    entry.finding
+      == findings.assess(entry.plot.season, @fetched.evidence(entry.plot, @gauges, @through))
+  }
+
+  // Affected plots come first, and unaffected ones last.
+  claim @entries.sorted((a, b) => Int(a.finding.verdict) < Int(b.finding.verdict))
 
 pub fn Report.new(
   take plots: List<Plot>,
@@ -22,6 +30,12 @@ pub fn Report.new(
   take gauges: Gauges?,
   through: Date,
 ) -> Report {
+  // No plot is dropped, repeated or altered.
+  claim is_permutation(result.entries.map(entry => entry.plot), old plots)
+  claim identical(result.fetched, old fetched)
+    and identical(result.gauges, old gauges)
+    and result.through == through
+
   var entries = List<Entry>()
   for plot in take plots {
     finding = findings.assess(plot.season, fetched.evidence(plot, gauges, through))
@@ -33,22 +47,38 @@ pub fn Report.new(
 }
 
 // This is worked out again when it's needed, since every plot's days would fill the memory.
-pub fn Report.evidence(self, plot: Plot) -> Evidence { @fetched.evidence(plot, @gauges, @through) }
+pub fn Report.evidence(self, plot: Plot) -> Evidence {
+  claim identical(result, @fetched.evidence(plot, @gauges, @through))
+
+  @fetched.evidence(plot, @gauges, @through)
+}
 
 fn Entry.line(self) -> Text {
   caveat = if @finding.rests_on_preliminary { " (on preliminary readings)" } else { "" }
-  printf.replace_control_chars("{@plot.id} ({@plot.crop}): {@finding.reason}{caveat}")
+  words = printf.replace_control_chars("{@plot.id} ({@plot.crop}): {@finding.reason}{caveat}")
+  "  {words}\n"
+}
+
+fn Report.section(self, verdict: Verdict) -> Text {
+  // It has one line for each plot with this verdict, and no others.
+  spec listed = @entries.filter(entry => entry.finding.verdict == verdict)
+  claim result.bytes
+    == "\n{listed.size} {verdict.name}\n".bytes + listed.flat_map(entry => entry.line().bytes)
+
+  var text = "\n{@entries.count(entry => entry.finding.verdict == verdict)} {verdict.name}\n"
+  for entry in @entries {
+    if entry.finding.verdict == verdict { text.add(entry.line()) }
+  }
+
+  text
 }
 
 pub fn Report.summary(self) -> Text {
-  var text = "Rainfall through {@through}\n"
-  for verdict in Verdict.all {
-    text.add("\n{@entries.count(entry => entry.finding.verdict == verdict)} {verdict.name}\n")
-    for entry in @entries {
-      if entry.finding.verdict == verdict { text.add("  {entry.line()}\n") }
-    }
-  }
+  claim result
+    == "Rainfall through {@through}\n{@section(:affected)}{@section(:uncertain)}{@section(:unaffected)}"
 
+  var text = "Rainfall through {@through}\n"
+  for verdict in Verdict.all { text.add(@section(verdict)) }
   text
 }
 
