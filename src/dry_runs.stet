@@ -50,3 +50,17 @@ pub proof fn less_rain_keeps_a_dry_run(
     has_dry_run(drier, first, end, length, wet_mm)
   }
 }
+
+pub proof fn less_rain_never_shortens_the_longest(
+  drier: [Mm],
+  wetter: [Mm],
+  window: Window,
+  wet_mm: Mm,
+) {
+  require is_no_wetter(drier, wetter), window.end <= drier.size
+
+  claim longest(wetter, window, wet_mm) <= longest(drier, window, wet_mm)
+
+  length = longest(wetter, window, wet_mm)
+  less_rain_keeps_a_dry_run(drier, wetter, window.first, window.end, length, wet_mm)
+}

@@ -2,9 +2,11 @@
 import time { Date }
 import ./crops { Stage }
 import ./definitions { Gauges, Season }
+import ./dry_runs { longest }
 import ./evidence { Day, Evidence, Fetched, a_complete_run_only_fills_gaps }
+import ./onset
 import ./plots { Plot }
-import ./rain { Extremes, extremes }
+import ./rain { Extremes, Mm, could_be, extremes, extremes_surround_the_truth }
 import ./verdicts { RunLength, Terms, Verdict }
 
 pub data Finding {
@@ -12,10 +14,13 @@ pub data Finding {
   reason: Text,
   rests_on_preliminary: Bool,
   rains_started: Text,
-  longest_dry_runs: Text,
+  dry_runs: List<StageRun>,  // This is empty if the crop never started.
   crop_starts: CropStarts,
   counts: DayCounts,
 }
+
+// How long a stage's longest dry run can have been.
+pub data StageRun { stage: Stage, length: RunLength }
 
 pub data DayCounts {
   no_data: Size,
@@ -29,7 +34,12 @@ pub data DayCounts {
 pub data CropStarts { days: List<Size>, may_have_failed: Bool }
 
 pub fn assess(season: Season, evidence: Evidence) -> Finding {
+  require season.terms.days_needed() <= evidence.days.size
   claim result.verdict == season.terms.verdict(evidence.amounts())
+
+  spec bounds = extremes(evidence.amounts())
+  claim result.crop_starts == crop_starts(season.terms, season.terms.rains.possible_starts(bounds))
+  claim result.dry_runs == stage_runs(season.terms, bounds, result.crop_starts)
 
   terms = season.terms
   amounts = evidence.amounts()
@@ -37,23 +47,30 @@ pub fn assess(season: Season, evidence: Evidence) -> Finding {
   rain = extremes(amounts)
   rains_starts = terms.rains.possible_starts(rain)
   starts = crop_starts(terms, rains_starts)
+  runs = stage_runs(terms, rain, starts)
   Finding {
     verdict,
     reason: match verdict {
-      :affected => why_affected(terms, rain, starts)
+      :affected => why_affected(runs, starts)
       :uncertain => why_uncertain(terms, rain_so_far(rain, evidence.days), starts)
       :unaffected => "no dry spell in any stage"
     },
     rests_on_preliminary: verdict is not :uncertain
       and terms.verdict(without_preliminary(evidence).amounts()) is :uncertain,
     rains_started: describe_rains(season, rains_starts),
-    longest_dry_runs: describe_runs(terms, rain, starts),
+    dry_runs: runs,
     crop_starts: starts,
     counts: count_days(evidence),
   }
 }
 
 fn crop_starts(terms: Terms, rains_starts: [Size?]) -> CropStarts {
+  claim every day: Size {
+    result.days.has(day) == any start in rains_starts { terms.crop_start(start) == some(day) }
+  }
+
+  claim result.may_have_failed == any start in rains_starts { terms.crop_start(start) is none }
+
   var days = rains_starts.filter_map(start => terms.crop_start(start))
   may_have_failed = days.size < rains_starts.size
   days.dedup()
@@ -78,23 +95,55 @@ fn count_days(evidence: Evidence) -> DayCounts {
   }
 }
 
-// Bounds a stage's longest dry run over all of the crop's possible starts, if it has any.
-fn longest_run(terms: Terms, rain: Extremes, stage: Stage, starts: CropStarts) -> RunLength? {
-  runs = starts.days.map(start => terms.longest_run(rain, stage, start))
-  RunLength {
-    at_least: try runs.map(run => run.at_least).min(),
-    at_most: try runs.map(run => run.at_most).max(),
+// Bounds a stage's longest dry run over all of the crop's possible starts.
+fn longest_run(terms: Terms, rain: Extremes, stage: Stage, starts: [Size]) -> RunLength {
+  require not starts.is_empty()
+  claim every start in starts {
+    run = terms.longest_run(rain, stage, start)
+    result.at_least <= run.at_least and run.at_most <= result.at_most
   }
+
+  // It's no wider than those starts make it.
+  claim any start in starts {
+    terms.longest_run(rain, stage, start).at_least == result.at_least
+  }
+
+  claim any start in starts {
+    terms.longest_run(rain, stage, start).at_most == result.at_most
+  }
+
+  var length = terms.longest_run(rain, stage, starts[0])
+  for at in 1..starts.size {
+    run = terms.longest_run(rain, stage, starts[at])
+    length.at_least = min(length.at_least, run.at_least)
+    length.at_most = max(length.at_most, run.at_most)
+  }
+
+  length
 }
 
-fn why_affected(terms: Terms, rain: Extremes, starts: CropStarts) -> Text {
+fn stage_runs(terms: Terms, rain: Extremes, starts: CropStarts) -> List<StageRun> {
+  claim result.size == if starts.days.is_empty() { 0 } else { terms.crop.stages.size }
+  claim every at, run in result {
+    run.stage == terms.crop.stages[at]
+      and run.length == longest_run(terms, rain, run.stage, starts.days)
+  }
+
+  if starts.days.is_empty() { return [] }
+  terms.crop.stages.map(stage => StageRun {
+    stage,
+    length: longest_run(terms, rain, stage, starts.days),
+  })
+}
+
+fn why_affected(runs: [StageRun], starts: CropStarts) -> Text {
   if starts.days.is_empty() { return "the rains failed" }
   otherwise = if starts.may_have_failed { ", or else the rains failed" } else { "" }
-  spells = terms.crop.stages.filter_map(stage => {
-    run = try longest_run(terms, rain, stage, starts)
-    if run.at_least < stage.dry_spell_days { return none }
-    bound = if run.at_least < run.at_most { "at least " } else { "" }
-    some("{bound}{run.at_least} dry days in a row in {stage.name}")
+  spells = runs.filter_map(run => {
+    StageRun { stage, length } = run
+    if length.at_least < stage.dry_spell_days { return none }
+    bound = if length.at_least < length.at_most { "at least " } else { "" }
+    some("{bound}{length.at_least} dry days in a row in {stage.name}")
   })
 
   if spells.is_empty() {
@@ -115,12 +164,10 @@ fn rain_so_far(take rain: Extremes, days: [Day]) -> Extremes {
 }
 
 fn why_uncertain(terms: Terms, so_far: Extremes, starts: CropStarts) -> Text {
-  in_doubt = terms.crop.stages.filter(stage => {
-    longest_run(terms, so_far, stage, starts) is some(run) and run.at_most >= stage.dry_spell_days
-  })
-
+  in_doubt =
+    stage_runs(terms, so_far, starts).filter(run => run.length.at_most >= run.stage.dry_spell_days)
   if not in_doubt.is_empty() {
-    "may have had a dry spell in {in_doubt.map(stage => stage.name).join(" or ")}"
+    "may have had a dry spell in {in_doubt.map(run => run.stage.name).join(" or ")}"
   } else if starts.may_have_failed {
     "the start of the rains isn't confirmed"
   } else {
@@ -135,14 +182,14 @@ fn describe_rains(season: Season, starts: [Size?]) -> Text {
   if dates.size < starts.size { "{when}, if at all" } else { when }
 }
 
-fn describe_runs(terms: Terms, rain: Extremes, starts: CropStarts) -> Text {
-  runs = terms.crop.stages.filter_map(stage => {
-    run = try longest_run(terms, rain, stage, starts)
-    up_to = if run.at_least < run.at_most { " to {run.at_most}" } else { "" }
-    some("{stage.name} {run.at_least}{up_to}")
+pub fn Finding.longest_dry_runs(self) -> Text {
+  ranges = @dry_runs.map(run => {
+    StageRun { stage, length } = run
+    up_to = if length.at_least < length.at_most { " to {length.at_most}" } else { "" }
+    "{stage.name} {length.at_least}{up_to}"
   })
 
-  runs.join("; ")
+  ranges.join("; ")
 }
 
 // ## What's proved of a finding
@@ -174,5 +221,53 @@ pub proof fn an_outage_cannot_change_a_definite_verdict(
       partial.amounts(),
       complete.amounts(),
     )
+  }
+}
+
+// Whatever fell on the missing days, if the crop started, each stage's longest dry run is in the
+// range that's reported for it.
+pub proof fn each_range_has_the_true_dry_run(
+  season: Season,
+  evidence: Evidence,
+  truth: [Mm],
+  rains_start: Size?,
+  crop_start: Size,
+) {
+  spec terms = season.terms
+
+  require terms.days_needed() <= evidence.days.size, could_be(evidence.amounts(), truth)
+  require terms.rains.is_start(truth, rains_start),
+    terms.crop_start(rains_start) == some(crop_start)
+
+  claim if assess(season, evidence) returns found {
+    found.dry_runs.size == terms.crop.stages.size and every at, stage in terms.crop.stages {
+      run = found.dry_runs[at]
+      true_length = longest(truth, stage.window(crop_start), terms.rains.wet_mm)
+      run.stage == stage and run.length.at_least <= true_length <= run.length.at_most
+    }
+  }
+
+  rain = extremes(evidence.amounts())
+  extremes_surround_the_truth(evidence.amounts(), truth)
+  onset.the_true_start_is_possible(terms.rains, rain, truth, rains_start)
+  if assess(season, evidence) returns found {
+    prove found.crop_starts.days.has(crop_start)
+    prove every stage in terms.crop.stages {
+      run = terms.longest_run(rain, stage, crop_start)
+      run.at_least <= longest(truth, stage.window(crop_start), terms.rains.wet_mm) <= run.at_most
+    } by {
+      dry_runs.less_rain_never_shortens_the_longest(
+        truth,
+        rain.wettest,
+        stage.window(crop_start),
+        terms.rains.wet_mm,
+      )
+      dry_runs.less_rain_never_shortens_the_longest(
+        rain.driest,
+        truth,
+        stage.window(crop_start),
+        terms.rains.wet_mm,
+      )
+    }
   }
 }

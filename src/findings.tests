@@ -60,7 +60,9 @@ test "the start of the rains and the dry runs are given as ranges if they're in 
   expect finding("?wRwwwww").rains_started == "between 2026-10-01 and 2026-10-03"
   expect finding("w?wwwwww").rains_started == "2026-10-02, if at all"
   expect finding("wwwwwwww").rains_started == "failed"
-  expect finding("R.w.?.ww").longest_dry_runs == "emergence 1; flowering 1 to 3"
+  expect finding("R.w.?.ww").longest_dry_runs() == "emergence 1; flowering 1 to 3"
+  expect finding("?wR..w..").longest_dry_runs() == "emergence 0 to 2; flowering 2"
+  expect finding("www.....").longest_dry_runs() == ""
 }
 
 test "a verdict is marked only if it needs a preliminary reading" {

@@ -24,7 +24,7 @@ fn plot_row(entry: Entry) -> List<Text> {
     plot.crop,
     "{plot.planted}",
     finding.rains_started,
-    finding.longest_dry_runs,
+    finding.longest_dry_runs(),
     "{finding.counts.no_data + finding.counts.not_fetched}",
     "{finding.counts.from_gauges}",
     "{finding.counts.preliminary}",
