@@ -225,6 +225,23 @@ pub fn Evidence.amounts(self) -> List<Mm?> {
   @days.map(day => if day is :measured(used) { some(used.mm) } else { none })
 }
 
+pub fn Evidence.final_amounts(self) -> List<Mm?> {
+  claim result.size == @days.size
+  claim every at, day in @days {
+    if day is :measured(used) and used.status is :final {
+      result[at] == some(used.mm)
+    } else {
+      result[at] is none
+    }
+  }
+
+  @days.map(day => if day is :measured(used) and used.status is :final {
+    some(used.mm)
+  } else {
+    none
+  })
+}
+
 pub proof fn a_complete_run_only_fills_gaps(
   some_down: Fetched,
   partial: Evidence,

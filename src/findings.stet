@@ -37,6 +37,11 @@ pub fn assess(season: Season, evidence: Evidence) -> Finding {
   require season.terms.days_needed() <= evidence.days.size
   claim result.verdict == season.terms.verdict(evidence.amounts())
 
+  // A definite verdict is marked just when the final readings alone don't give it.
+  claim result.rests_on_preliminary
+    == (result.verdict is not :uncertain
+      and season.terms.verdict(evidence.final_amounts()) is :uncertain)
+
   spec bounds = extremes(evidence.amounts())
   claim result.crop_starts == crop_starts(season.terms, season.terms.rains.possible_starts(bounds))
   claim result.dry_runs == stage_runs(season.terms, bounds, result.crop_starts)
@@ -56,7 +61,7 @@ pub fn assess(season: Season, evidence: Evidence) -> Finding {
       :unaffected => "no dry spell in any stage"
     },
     rests_on_preliminary: verdict is not :uncertain
-      and terms.verdict(without_preliminary(evidence).amounts()) is :uncertain,
+      and terms.verdict(evidence.final_amounts()) is :uncertain,
     rains_started: describe_rains(season, rains_starts),
     dry_runs: runs,
     crop_starts: starts,
@@ -78,11 +83,6 @@ fn crop_starts(terms: Terms, rains_starts: [Size?]) -> CropStarts {
 }
 
 fn is_preliminary(day: Day) -> Bool { day is :measured(used) and used.status is :preliminary }
-
-fn without_preliminary(evidence: Evidence) -> Evidence {
-  days = evidence.days.map(day => if is_preliminary(day) { Day.no_data } else { day })
-  Evidence { sources: evidence.sources, days }
-}
 
 fn count_days(evidence: Evidence) -> DayCounts {
   Evidence { sources, days } = evidence
@@ -270,4 +270,28 @@ pub proof fn each_range_has_the_true_dry_run(
       )
     }
   }
+}
+
+// A definite verdict without the mark is right even if every preliminary reading is wrong.
+pub proof fn an_unmarked_verdict_needs_only_final_readings(
+  season: Season,
+  evidence: Evidence,
+  truth: [Mm],
+  rains_start: Size?,
+) {
+  spec terms = season.terms
+
+  require terms.days_needed() <= evidence.days.size
+  require could_be(evidence.final_amounts(), truth), terms.rains.is_start(truth, rains_start)
+
+  claim if assess(season, evidence) returns found {
+    found.verdict is :uncertain
+      or found.rests_on_preliminary
+      or (found.verdict is :affected) == terms.is_affected(truth, rains_start)
+  }
+
+  // The final readings give a definite verdict, so it's right, and the others don't change it.
+  finals = evidence.final_amounts()
+  verdicts.missing_days_cannot_change_a_definite_verdict(terms, finals, truth, rains_start)
+  verdicts.filling_gaps_keeps_a_definite_verdict(terms, finals, evidence.amounts())
 }

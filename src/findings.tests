@@ -74,3 +74,11 @@ test "a verdict is marked only if it needs a preliminary reading" {
   expect found.counts
     == DayCounts { no_data: 1, not_fetched: 0, from_gauges: 1, preliminary: 1, to_come: 2 }
 }
+
+test "an unaffected plot is marked too, and an uncertain one never is" {
+  (sketch, verdict) = each(("Rww?w?ww", Verdict.unaffected), ("R??.w?ww", Verdict.uncertain))
+  var evidence = evidence_of(sketch)
+  evidence.days[4] = :measured(Measurement { source: 0, mm: 1, status: :preliminary })
+  found = assess(season(), evidence)
+  expect found.verdict == verdict and found.rests_on_preliminary == (verdict is :unaffected)
+}

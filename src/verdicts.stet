@@ -46,7 +46,7 @@ spec fn Terms.has_dry_spell(self, truth: [Mm], crop_start: Int) -> Bool {
   }
 }
 
-spec fn Terms.is_affected(self, truth: [Mm], rains_start: Size?) -> Bool {
+pub spec fn Terms.is_affected(self, truth: [Mm], rains_start: Size?) -> Bool {
   if @crop.counted_from is :planting { return @has_dry_spell(truth, @planted) }
   day = rains_start else return true
   @has_dry_spell(truth, max(day, @planted))
