@@ -3,8 +3,10 @@ import csv
 import error
 import file_trees
 import system
-import ./evidence { Day, Source }
-import ./rain { Mm }
+import ./definitions { Season }
+import ./dry_runs { has_dry_run }
+import ./evidence { Evidence, Source }
+import ./rain { Mm, extremes }
 import ./report { Entry, Report }
 
 const byte_order_mark = "\u{feff}"  // Excel needs this to read UTF-8.
@@ -15,6 +17,10 @@ const plot_columns: List<Text> = [
 ]
 
 fn plot_row(entry: Entry) -> List<Text> {
+  claim result.size == plot_columns.size
+  claim result[0] == entry.plot.id and result[1] == entry.finding.verdict.name
+  claim (result[3] == "yes") == entry.finding.rests_on_preliminary
+
   Entry { plot, finding } = entry
   [
     plot.id,
@@ -40,17 +46,52 @@ fn source_name(source: Source) -> Text {
   }
 }
 
-// Returns the cells from "day" to "status". A day that's still to come has no row.
-fn reading_cells(day: Day, source_names: [Text], wet_mm: Mm) -> List<Text>? {
-  match day {
+// Whether a day would count toward a dry spell.
+spec fn counts_as_dry(rain: [Mm], position: Int, wet_mm: Mm) -> Bool {
+  has_dry_run(rain, position, position + 1, 1, wet_mm)
+}
+
+// Returns the cells from "date" to "status". A day that's still to come has no row.
+fn day_cells(
+  season: Season,
+  evidence: Evidence,
+  source_names: [Text],
+  position: Size,
+) -> List<Text>? {
+  require position < evidence.days.size
+  spec day = evidence.days[position]
+  claim (result is none) == (day is :to_come)
+  claim if result is some(cells) { cells.size == 5 and cells[0] == "{season.date_at(position)}" }
+
+  // A day is called dry or wet just when it's measured and the verdict counts it that way.
+  claim if result is some(cells) {
+    is_dry = counts_as_dry(extremes(evidence.amounts()).driest, position, season.terms.rains.wet_mm)
+    (cells[1] == "dry") == (day is :measured(_) and is_dry)
+      and (cells[1] == "wet") == (day is :measured(_) and not is_dry)
+  }
+
+  // A measured day has its one source's reading, and any other has no amount or source.
+  claim if result is some(cells) {
+    if day is :measured(used) {
+      cells[2] == "{used.mm}"
+        and cells[3] == source_names[used.source]
+        and cells[4] == used.status.name
+    } else {
+      every cell in cells[2..] { cell.is_empty() }
+    }
+  }
+
+  date = "{season.date(position)}"
+  match evidence.days[position] {
     :measured(used) => [
-      if used.mm < wet_mm { "dry" } else { "wet" },
+      date,
+      if used.mm < season.terms.rains.wet_mm { "dry" } else { "wet" },
       "{used.mm}",
       source_names[used.source],
       used.status.name,
     ]
-    :no_data => ["no data", "", "", ""]
-    :not_fetched => ["not fetched", "", "", ""]
+    :no_data => [date, "no data", "", "", ""]
+    :not_fetched => [date, "not fetched", "", "", ""]
     :to_come => none
   }
 }
@@ -82,13 +123,11 @@ fn write_days(found: Report, add: fn([u8]) fails error.Error) {
   sheet.write_row(day_columns)
   add(byte_order_mark + sheet.take_text())
   for entry in found.entries {
-    season = entry.plot.season
     evidence = found.evidence(entry.plot)
     source_names = evidence.sources.map(source_name)
-    for position, day in evidence.days {
-      cells = reading_cells(day, source_names, season.terms.rains.wet_mm) else continue
+    for position in 0..evidence.days.size {
+      cells = day_cells(entry.plot.season, evidence, source_names, position) else continue
       sheet.write_cell(entry.plot.id)
-      sheet.write_cell("{season.date(position)}")
       for cell in cells { sheet.write_cell(cell) }
       sheet.write_cell(stages_on(entry, position))
       sheet.end_row()
