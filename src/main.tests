@@ -1,10 +1,12 @@
 // These tests run the real main against fake services. Each begins on 2027-03-01 at 09:00 UTC.
 import csv
+import random
 import tasks
 import server/scenarios {
   CommandResult, FakeResponse, PeerRequest, Peers, peer_address, read_file, run_command, set_peer,
   write_file,
 }
+import ./model { Farm, Outcome, World, date_of }
 import ./samples { date, definitions_json, plots_header }
 
 with scenarios
@@ -247,5 +249,126 @@ test "whatever fails, a report is whole or absent, and no definite verdict chang
     expect listed.size == 5 and listed.all(row => row.ends_with("uncertain") or definite.has(row))
     expect rows_of("report/days.csv").size == 1 + 4 * 92 + 74
     if run.exit_code == 0 { expect run.stdout == full_list }
+  })
+}
+
+// ## Random seasons, against a model
+
+// Like real services, these send only the dates that they're asked for.
+shared type ModelServices { sent: List<model.Sent> = [], down: List<Text> = [] }
+
+ModelServices is Peers {
+  fn respond(edit self, request: PeerRequest) -> FakeResponse {
+    [subject, first, last] = request.query.values() else return FakeResponse { status: 400 }
+    if @down.has(request.peer) or @down.has(subject) { return FakeResponse { status: 503 } }
+    asked = @sent.filter(one => date(first) <= date_of(one.day) <= date(last))
+    if request.peer == "gauges" {
+      return FakeResponse { body: "\{\"readings\": {readings_from(subject, asked)}\}" }
+    }
+
+    members = subject.split(',').map(square => "\"{square}\": {readings_from(square, asked)}")
+    FakeResponse { body: "\{\"squares\": \{{members.join(",")}\}\}" }
+  }
+}
+
+fn readings_from(source: Str, sent: [model.Sent]) -> Text {
+  own = sent.filter(one => one.source == source)
+  "[{own.map(one => reading(date_of(one.day), one.mm, one.status)).join(",")}]"
+}
+
+fn cells_of(file: Str) -> List<List<Text>> {
+  rows_of(file)[1..].map(row => row.split('|').map(cell => copy cell))
+}
+
+// Nothing in a farm's rows may be false of something that may really have happened to it.
+fn expect_true_of(outcome: Outcome, listed: [Text], days: [List<Text>]) {
+  [_, verdict, reason, _, _, _, started, runs, ..] = listed else panic("a cell is missing")
+  expect verdict == "uncertain" or verdict == outcome.verdict
+  if reason == "the rains failed" { expect outcome.rains_start is none }
+
+  dates = started.replace(",", "").words().filter_map(word => Date.parse(word))
+  match outcome.rains_start {
+    some(day) => expect dates[0] <= date_of(day) <= dates[dates.size - 1]
+    none => expect started == "failed" or started.ends_with("if at all")
+  }
+
+  if not outcome.flowering.is_empty() {
+    range = runs.words().filter_map(word => word.to_int())
+    expect range[0] <= outcome.longest_dry_run <= range[range.size - 1]
+    if reason.cut(' ').0.to_int() is some(length) { expect length == outcome.longest_dry_run }
+    if reason.starts_with("at least") { expect reason.starts_with("at least {range[0]} dry") }
+  }
+
+  for row in days {
+    is_flowering = outcome.flowering.any(day => "{date_of(day)}" == row[1])
+    expect row[6] == "perhaps flowering" or row[6] == if is_flowering { "flowering" } else { "" }
+  }
+}
+
+fn expect_agrees(
+  world: World,
+  farm: Farm,
+  listed: [Text],
+  days: [List<Text>],
+  edit rng: random.Rng,
+) {
+  expect days.map(row => row[1..6].join("|"))
+    == world.days_listed(farm).map(day => "{date_of(day)}|{world.seen(farm, day).cells}")
+  counts = [
+    days.count(row => row[3].is_empty()),
+    days.count(row => row[4].starts_with("gauge")),
+    days.count(row => row[5] == "preliminary"),
+  ]
+  expect listed[8..] == counts.map(count => "{count}")
+
+  outcomes = world.outcomes(farm, trust_preliminary: true, edit rng)
+  for outcome in outcomes { expect_true_of(outcome, listed, days) }
+
+  // Beans count from planting, so their verdict is definite if drought and storms agree on it.
+  [_, verdict, _, rests_on_preliminary, crop, ..] = listed else panic("a cell is missing")
+  if crop == "beans" {
+    expect (verdict == "uncertain") == (outcomes[0].verdict != outcomes[1].verdict)
+  }
+
+  if verdict != "uncertain" and rests_on_preliminary == "no" {
+    expect world.outcomes(farm, trust_preliminary: false, edit rng)
+      .all(one => one.verdict == verdict)
+  }
+}
+
+test "a random season's report agrees with the model" (seed: u64) with Peers = ModelServices {} {
+  set_time_limit(120s)
+  var rng = random.new(seed)
+  world = World(edit rng)
+  Peers.sent = world.sent
+  Peers.down = world.down
+  with_services(() => {
+    write_file("rules.json", model.definitions_json)
+    write_file("plots.csv", "{plots_header}\n{world.farms.map(farm => farm.csv_row()).join("\n")}")
+    run = run_command(command.replace("2026-12-31", "{date_of(world.through)}"))
+    listed = cells_of("report/plots.csv")
+    days = cells_of("report/days.csv")
+    expect run.exit_code == if days.any(row => row[2] == "not fetched") { 1 } else { 0 }
+
+    var in_file_order = List<List<Text>>()
+    for farm in world.farms {
+      [own] = listed.filter(row => row[0] == farm.id) else panic("a plot isn't listed once")
+      expect_agrees(world, farm, own, days.filter(row => row[0] == farm.id), edit rng)
+      in_file_order.push(own)
+    }
+
+    var grouped = List<List<Text>>(), printed = "Rainfall through {date_of(world.through)}\n"
+    for verdict in ["affected", "uncertain", "unaffected"] {
+      group = in_file_order.filter(row => row[1] == verdict)
+      printed.add("\n{group.size} {verdict}\n")
+      for row in group {
+        mark = if row[3] == "yes" { " (on preliminary readings)" } else { "" }
+        printed.add("  {row[0]} ({row[4]}): {row[2]}{mark}\n")
+      }
+
+      grouped.extend(group)
+    }
+
+    expect listed == grouped and run.stdout == printed
   })
 }

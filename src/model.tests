@@ -1,0 +1,172 @@
+// A small random season, and a plain model of what the command should say of it. It follows
+// README.md and NOTES.md, and uses none of the program's code. Days are numbered from 0.
+import random
+import time { Date }
+
+const day_count = 12
+
+// The season has a leap day and the end of a month.
+pub fn date_of(day: Int) -> Date {
+  Date { year: 2024, month: 2, day: 24 }.plus_days(day) else panic("the day is in the calendar")
+}
+
+pub const definitions_json = `
+  {
+    "planting": {"first": "2024-02-24", "last": "2024-02-28"},
+    "wet_day_mm": 2,
+    "rains": {
+      "start_between": {"first": "2024-02-25", "last": "2024-02-27"},
+      "total_mm": 20, "over_days": 2, "watch_days": 3, "false_start_dry_days": 3
+    },
+    "crops": {
+      "beans": {"counted_from": "planting", "stages": [
+        {"name": "flowering", "first_day": 3, "last_day": 7, "dry_spell_days": 2}
+      ]},
+      "maize": {"counted_from": "rains", "stages": [
+        {"name": "flowering", "first_day": 3, "last_day": 7, "dry_spell_days": 2}
+      ]}
+    },
+    "gauges": {"max_km": 10, "permitted": {
+      "south": {"latitude": -0.03, "longitude": 37.01},
+      "middle": {"latitude": 0.02, "longitude": 37.01},
+      "north": {"latitude": 0.11, "longitude": 37.01}
+    }}
+  }
+  `
+
+table Village | latitude: Str | square: Str {
+  lower       | "0.01"        | "0.025:37.025"
+  upper       | "0.09"        | "0.075:37.025"
+}
+
+// Each source's id and its name in the evidence, best first. One gauge is too far from each
+// village.
+fn Village.sources(self) -> List<(Text, Text)> {
+  satellite: (Text, Text) = (@square, "satellite {@square}")
+  match self {
+    :lower => [satellite, ("middle", "gauge middle at 1.1 km"), ("south", "gauge south at 4.4 km")]
+    :upper => [satellite, ("north", "gauge north at 2.2 km"), ("middle", "gauge middle at 7.8 km")]
+  }
+}
+
+pub data Sent { source: Text, day: Int, status: Text, mm: Int }
+pub type Farm { pub id: Text, village: Village, crop: Text, planted: Int, use_gauges: Text }
+
+// `down` has the gauges whose requests fail, and "satellite" if that one does.
+pub data World { farms: List<Farm>, sent: List<Sent>, down: List<Text>, through: Int }
+
+fn pick<T: Copy>(edit rng: random.Rng, choices: [T]) -> T { choices[rng.below(choices.size)] }
+
+fn some_rain(edit rng: random.Rng) -> Int { pick(edit rng, [0, 1, 2, 10, 20]) }
+
+pub fn World.new(edit rng: random.Rng) -> World {
+  var world = World { farms: [], sent: [], down: [], through: min(rng.below(24), day_count - 1) }
+  for number in 0..5 {
+    world.farms.push(Farm {
+      id: "p{5 - number}",
+      village: pick(edit rng, Village.all),
+      crop: pick(edit rng, ["beans", "maize"]),
+      planted: rng.below(5),
+      use_gauges: pick(edit rng, ["yes", "yes", "no"]),
+    })
+  }
+
+  for source in [Village.lower.square, Village.upper.square, "south", "middle", "north"] {
+    for day in 0..day_count {
+      for _ in 0..pick(edit rng, [0, 1, 1, 1, 1, 2, 3]) {
+        mm = if rng.below(10) == 0 { -9999 } else { some_rain(edit rng) }
+        world.sent.push(Sent {
+          source,
+          day,
+          status: pick(edit rng, ["final", "final", "preliminary"]),
+          mm,
+        })
+      }
+    }
+  }
+
+  rng.shuffle(edit world.sent)
+  for service in ["satellite", "south", "middle", "north"] {
+    if rng.below(8) == 0 { world.down.push(service) }
+  }
+
+  world
+}
+
+pub fn Farm.csv_row(self) -> Text {
+  "{@id},{@village.latitude},37.01,{@crop},{date_of(@planted)},{@use_gauges}"
+}
+
+// ## The evidence
+
+// `cells` has the columns of days.csv from "day" to "status".
+pub data Seen { cells: Text, mm: Int? = none, is_final: Bool = false }
+
+pub fn World.seen(self, farm: Farm, day: Int) -> Seen {
+  if day > @through { return Seen { cells: "" } }
+  if @down.has("satellite") { return Seen { cells: "not fetched|||" } }
+  for (source, name) in farm.village.sources()
+      .first_items(if farm.use_gauges == "yes" { 3 } else { 1 }) {
+    if @down.has(source) { return Seen { cells: "not fetched|||" } }
+    all = @sent.filter(one => one.source == source and one.day == day)
+    finals = all.filter(one => one.status == "final")
+    standing = if finals.is_empty() { all } else { finals }
+    Sent { mm, status, .. } = standing.first() else continue
+    if mm < 0 or standing.any(one => one.mm != mm) { continue }
+    word = if mm < 2 { "dry" } else { "wet" }
+    return Seen { cells: "{word}|{mm}.00|{name}|{status}", mm, is_final: status == "final" }
+  }
+
+  Seen { cells: "no data|||" }
+}
+
+// The rains can start on days 1 to 3, and the last of those is watched until day 7.
+pub fn World.days_listed(self, farm: Farm) -> List<Int> {
+  latest_start = if farm.crop == "maize" { max(farm.planted, 3) } else { farm.planted }
+  last = min(max(latest_start + 6, 7), @through)
+  List.filled_by(day_count, day => Int(day)).filter(day => min(farm.planted, 1) <= day <= last)
+}
+
+// ## What may really have happened
+
+// `flowering` has that stage's days, and is empty if the crop never started.
+pub data Outcome { rains_start: Int?, flowering: List<Int>, longest_dry_run: Int, verdict: Text }
+
+fn Farm.outcome(self, rain: [Int]) -> Outcome {
+  rains_start = [1, 2, 3].first_where(day => {
+    rain[day] >= 2 and rain[day] + rain[day + 1] >= 20 and rain[day + 2..day + 5].any(mm => mm >= 2)
+  })
+
+  var start = @planted
+  if @crop == "maize" {
+    day = rains_start
+      else return Outcome { rains_start, flowering: [], longest_dry_run: 0, verdict: "affected" }
+    start = max(start, day)
+  }
+
+  flowering = List.filled_by(5, day => start + 2 + day)
+  runs = flowering.split_where(day => rain[day] >= 2).map(run => run.size)
+  longest_dry_run = runs.max() else 0
+  verdict = if longest_dry_run >= 2 { "affected" } else { "unaffected" }
+  Outcome { rains_start, flowering, longest_dry_run, verdict }
+}
+
+// Fills a farm's gaps with drought, then with storms, and then in some random ways.
+pub fn World.outcomes(
+  self,
+  farm: Farm,
+  trust_preliminary: Bool,
+  edit rng: random.Rng,
+) -> List<Outcome> {
+  known = List.filled_by(day_count, day => {
+    seen = @seen(farm, day)
+    if seen.is_final or trust_preliminary { seen.mm } else { none }
+  })
+
+  var outcomes = [0, 20].map(filling => farm.outcome(known.map(mm => mm else filling)))
+  for _ in 0..10 {
+    outcomes.push(farm.outcome(known.map(mm => mm else some_rain(edit rng))))
+  }
+
+  outcomes
+}
