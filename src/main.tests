@@ -179,6 +179,31 @@ test "bad input is refused before anything is fetched" {
   })
 }
 
+test "a service whose address isn't set is refused, and not skipped" {
+  (set, unset) = each(("SATELLITE_URL", "GAUGE_URL"), ("GAUGE_URL", "SATELLITE_URL"))
+  variables: [Str] = ["{set}={peer_address("satellite")}"]
+  scenarios.run(
+    main,
+    autostart: false,
+    settings: variables,
+    files: [("plots.csv", example_plots), ("rules.json", definitions_json)],
+    () => {
+      expect run_command(command) == refusal("{unset} isn't set") and Peers.asked.is_empty()
+    },
+  )
+}
+
+test "a plot's id can't add a line to the list, or a formula to a sheet" {
+  with_services(() => {
+    write_file("plots.csv", "{plots_header}\n\"=a\n  b\",-2.28,37.82,maize,2026-10-10,yes")
+    expect run_command(command).stdout.lines().count(line => line.starts_with("  ")) == 1
+    expect rows_of("report/plots.csv").size == 2
+    for file in ["report/plots.csv", "report/days.csv"] {
+      expect rows_of(file)[1..].all(row => row.starts_with("'=a\n  b|"))
+    }
+  })
+}
+
 test "a day ends at midnight in Kenya" {
   midnight = date("2026-12-10").start_of_day() + 21h
   expect last_day(none, midnight - 1s) == date("2026-12-09")

@@ -53,3 +53,14 @@ test "a reply that can't be trusted gives no history, and an empty one gives an 
   expect fetched([(404, "")]).is_empty()
   expect fetched([(200, `{"squares": {"-1.525:37.275": []}}`)]).size == 1
 }
+
+test "one request that fails loses only its own squares" {
+  rows = List.filled_by(26, at => "p{at},{F64(at) / 10.0},37,beans,2026-10-10,yes")
+  body = `{"squares": {"0.025:37.025": [], "2.525:37.025": []}}`
+  var http = web.FakeHttp { replies: [web.reply(404), web.reply(200, body)] }
+  api = services.client("https://satellite.example")
+  with Http = edit http {
+    answers = fetch(api, plots_of(rows.join("\n")), date("2026-10-05"))
+    expect answers.keys().map(square => square.name()) == ["2.525:37.025"]
+  }
+}
