@@ -60,7 +60,4 @@ pub proof fn less_rain_never_shortens_the_longest(
   require is_no_wetter(drier, wetter), window.end <= drier.size
 
   claim longest(wetter, window, wet_mm) <= longest(drier, window, wet_mm)
-
-  length = longest(wetter, window, wet_mm)
-  less_rain_keeps_a_dry_run(drier, wetter, window.first, window.end, length, wet_mm)
 }

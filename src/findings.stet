@@ -251,6 +251,7 @@ pub proof fn each_range_has_the_true_dry_run(
   extremes_surround_the_truth(evidence.amounts(), truth)
   onset.the_true_start_is_possible(terms.rains, rain, truth, rains_start)
   if assess(season, evidence) returns found {
+    // The true start is among those tried, and from it the true run lies between the extremes'.
     prove found.crop_starts.days.has(crop_start)
     prove every stage in terms.crop.stages {
       run = terms.longest_run(rain, stage, crop_start)

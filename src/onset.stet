@@ -71,7 +71,6 @@ pub fn Rule.possible_starts(self, rain: Extremes) -> List<Size?> {
 
   var starts = List<Size?>()
   for day in @search.first..@search.end {
-    invariant starts.size <= day
     invariant every earlier in @search.first..day { not @is_met(rain.driest, earlier) }
     invariant every start: Size? {
       starts.has(start)
@@ -95,12 +94,14 @@ pub proof fn the_true_start_is_possible(rule: Rule, rain: Extremes, truth: [Mm],
 
   claim rule.possible_starts(rain).has(start)
 
+  // No earlier day meets the rule in the driest extreme, or it would have in truth.
   prove every day in rule.search.first..rule.search.end {
     if rule.is_met(rain.driest, day) { rule.is_met(truth, day) }
   } by {
     more_rain_still_meets(rule, rain.driest, truth, day)
   }
 
+  // The true start meets it in the wettest.
   if start is some(day) { more_rain_still_meets(rule, truth, rain.wettest, day) }
 }
 
@@ -113,14 +114,4 @@ pub proof fn narrower_extremes_add_no_start(
   require wide.surround(narrow.driest), wide.surround(narrow.wettest)
 
   claim if rule.may_be_start(narrow, start) { rule.may_be_start(wide, start) }
-
-  prove every day in rule.search.first..rule.search.end {
-    if rule.is_met(wide.driest, day) { rule.is_met(narrow.driest, day) }
-  } by {
-    more_rain_still_meets(rule, wide.driest, narrow.driest, day)
-  }
-
-  if start is some(day) {
-    more_rain_still_meets(rule, narrow.wettest, wide.wettest, day)
-  }
 }

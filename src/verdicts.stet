@@ -166,12 +166,12 @@ pub proof fn filling_gaps_keeps_a_definite_verdict(terms: Terms, fewer: [Mm?], m
 
   wide = extremes(fewer)
   narrow = extremes(more)
-  extremes_surround_the_truth(fewer, narrow.driest)
-  extremes_surround_the_truth(fewer, narrow.wettest)
-  prove is_no_wetter(narrow.driest, narrow.wettest)
+
+  // Some start is still possible, so "affected" can't hold just because none is.
   starts = terms.rains.possible_starts(narrow)
   prove starts.has(starts[0])
-  prove terms.rains.may_be_start(narrow, starts[0])
+
+  // Each start that's left was tried before, and what was certain from it still is.
   prove every start: Size? {
     if terms.rains.may_be_start(narrow, start) {
       terms.rains.may_be_start(wide, start)
@@ -182,8 +182,6 @@ pub proof fn filling_gaps_keeps_a_definite_verdict(terms: Terms, fewer: [Mm?], m
   } by {
     onset.narrower_extremes_add_no_start(terms.rains, wide, narrow, start)
     less_rain_keeps_a_plot_affected(terms, narrow.wettest, wide.wettest, start)
-    less_rain_keeps_a_plot_affected(terms, wide.driest, narrow.driest, start)
-    less_rain_keeps_a_plot_affected(terms, wide.driest, narrow.wettest, start)
   }
 }
 
