@@ -6,6 +6,7 @@
 - **Does a dry run that crosses a stage's edge count?** Only its days inside the stage do. Stages may overlap, so the lender can add one that spans two.
 - **Does a gauge's final reading replace the satellite's preliminary one?** No. Finals replace preliminaries of the same source, and gauges only fill gaps. Likewise, a nearer gauge's preliminary reading comes before a farther one's final.
 - **May a definite verdict rest on preliminary readings?** Yes, so that help can be early. It's marked if it would be uncertain without them.
+- **Should a verdict that rests on a gauge's final reading be marked too?** It isn't. But if the satellite later publishes an amount for a day that it missed, that takes the gauge's place, so a later run can overturn even an unmarked verdict. `gauge_days` in plots.csv shows which plots that could happen to.
 
 ## Rules that must always hold
 1. A day without data is never counted as dry or as wet.
@@ -15,6 +16,9 @@
 5. A gauge only fills a day that the satellite missed, and only if it's permitted and near the plot.
 6. Every plot is on the list exactly once.
 7. A service that's down can make a plot uncertain, but never gives it a different definite verdict.
+8. A reading counts only for its own date, and never for one after `--through`.
+9. If the crop started, a stage's reported range has its true longest dry run, whatever fell on the missing days.
+10. A definite verdict that needs a preliminary reading is marked.
 
 ## Other rules
 - Days after `--through` are treated as missing. So a plot can be affected in mid-season, but is unaffected only once the days to come can't make a dry spell. `--through` can't be after yesterday in Kenya.
@@ -27,6 +31,7 @@
 - A count of days in the definitions is at most 3,660, and their dates are before the year 9900.
 - The services are told squares, gauges and dates, and never a plot's id or exact location.
 - A request is tried up to three times, for 30 seconds each. A reply that's malformed, over 16 MiB or leaves out a square counts as failed. No other source stands in for one whose request failed.
+- A reply counts only for the dates that were asked for. To that source, any other date is `not fetched`.
 - Nothing is kept between runs, so each one sees the latest final readings.
 - Plots are listed as affected, uncertain and then unaffected, and otherwise in the order of the file.
 - A plot's evidence begins at its planting or the earliest start of the rains, whichever is first. It ends on the last day that could matter, or at `--through` if that's sooner.

@@ -74,24 +74,55 @@ centres. A request has up to 25, its dates are inclusive, and its values are per
 
 ## What's proved, and what's only tested
 
-Proved:
+Proved of a verdict:
 
 - Whatever rain fell on a plot's missing days, up to 2,000 mm each, an "affected" or "unaffected"
-  verdict would be the same. That includes rain that would move the start of the rains.
+  verdict would be the same. That includes rain that would move the start of the rains. Filling some
+  of those days never changes it, or makes it uncertain.
 - A plot with an amount for every day of its season is never called uncertain.
+- A plot is judged by its own crop and planting date, and by the lender's dates and thresholds. Its
+  season reaches the end of every stage, however late the rains start, and a record of that season
+  always gets a verdict, with no crash.
+- Whichever requests fail, a plot is uncertain, or has the verdict of a run that fetched all of its
+  days. This supposes that a source gives both runs the same reading for a date.
+
+Proved of the evidence:
+
 - Within one source, a final reading replaces preliminary ones in any order, and readings of the
   same status that disagree give no amount.
-- A measured day has the amount and status of one source, the first in the plot's list that has an
-  amount. Any other day reaches the verdict as missing.
-- A gauge is only listed for a plot if both the definitions and the plot permit it, and its computed
-  distance is within `max_km`.
-- A source that couldn't be fetched can hide a day's reading, but can't change it.
+- A plot's sources are its satellite square, and then its gauges, nearest first. Those are all the
+  gauges within `max_km` that both the definitions and the plot permit, once each, and no others.
+  Working out a square or a distance is only tested.
+- Each day has its own date's amount and status from one source, the first that has an amount. A
+  source is passed over only if it was asked for that date and had none. A day after `--through` is
+  never measured, and a day that isn't measured reaches the verdict as missing.
+- The planned requests cover each plot's season up to `--through`, and ask each of its gauges about
+  every day that the satellite had no amount for. Sending them, and filing each reply under its
+  source and dates, is only tested.
 
-These say nothing of a run that crashes, and it isn't proved that none does.
+Proved of the report:
 
-Only tested: reading the inputs and replies, squares and distances, grouping requests, listing the
-satellite first and then gauges by distance, lining dates up with a season's days, and everything
-in the report's words and files, including that each plot is listed once. Verdicts are also compared
-with a model that fills the gaps with every mix of dry, wet and stormy days. The whole command is run
-against failing services and disks, to test that a report is whole or absent. In one trial, 100,000
-plots took 10 seconds and 430 MB of memory, and their evidence was 640 MB.
+- If the plots file is accepted, it gives as many plots as the CSV reader found rows, and no id
+  repeats. Each is in the report once, with the finding from its own evidence, and the list for
+  printing has it once, under its verdict.
+- A day's cell for days.csv says `dry` or `wet` just when the day was measured and the verdict counts
+  it that way. Any other day has no amount or source.
+- Whatever fell on the missing days, if the crop started, each stage's longest dry run is in the
+  range that's found for it. Putting that range into words is only tested.
+- A definite verdict is marked as resting on preliminary readings just when it would be uncertain
+  without them. An unmarked one is right even if they're all wrong. That takes a gauge's final
+  reading as true, though the satellite may yet publish another amount for that day. Printing the
+  mark is only tested.
+
+Apart from working out a verdict, it isn't proved that nothing crashes, and these say nothing of a
+run that does. The limits on inputs, such as that a stage's days are in order, are checked as they're
+read.
+
+Also only tested: reading the inputs and replies, rounding amounts, the size of a request, the date of
+yesterday, the wording of reasons and lines, the dates shown for the start of the rains, the counts of
+days, the names of a day's source and stage, writing the rows to the files, and the exit codes.
+
+Verdicts are compared with a model that fills the gaps with every mix of dry, wet and stormy days.
+Whole reports are compared with another model, on random seasons with gaps, revised readings and
+outages. The command is also run against failing services and disks, to test that a report is whole or
+absent. In one trial, 100,000 plots took 10 seconds and 430 MB of memory, and their evidence was 640 MB.
