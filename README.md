@@ -120,7 +120,8 @@ read.
 
 Also only tested: reading the inputs and replies, rounding amounts, the size of a request, the date of
 yesterday, the wording of reasons and lines, the dates shown for the start of the rains, the counts of
-days, the names of a day's source and stage, writing the rows to the files, and the exit codes.
+days, the names of a day's source and stage, the order of plots with the same verdict, writing the
+rows to the files, and the exit codes.
 
 Verdicts are compared with a model that fills the gaps with every mix of dry, wet and stormy days.
 Whole reports are compared with another model, on random seasons with gaps, revised readings and

@@ -45,6 +45,8 @@ const kenya_ahead_of_utc: Duration = 3h
 
 // A day that isn't over could look dry and then turn wet.
 fn last_day(asked: Date?, now: Moment) -> Date {
+  claim if succeeds and asked is some(date) { result == date }
+
   yesterday = time.date(now + kenya_ahead_of_utc - 24h)
   day = asked else yesterday
   if day > yesterday {
@@ -117,6 +119,13 @@ fn run(options: Options) {
   // The report that's published has exactly the plots that were read.
   claim before publish(found, _) {
     last plots.parse returned all and is_permutation(found.entries.map(entry => entry.plot), all)
+  }
+
+  // It's made with the lender's gauges, and stops at --through.
+  claim before Report.new(_, _, permitted, until) {
+    last definitions.parse returned given
+      and identical(permitted, given.gauges)
+      and (options.through is none or options.through == some(until))
   }
 
   through = last_day(options.through, Clock.now())
