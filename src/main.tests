@@ -141,6 +141,16 @@ test "no gauge is asked unless the definitions permit it" {
   })
 }
 
+test "a misspelled use_gauges heading is refused, and doesn't let the gauges in" {
+  with_services(() => {
+    write_file("plots.csv", example_plots.replace("use_gauges", "use_guages"))
+    expect run_command(command) == refusal(
+      "in the plots, there's no column named use_gauges, which is needed if there are other columns, in case it's misspelled"
+    )
+    expect Peers.asked.is_empty()
+  })
+}
+
 test "with the satellite down, every plot is uncertain and no gauge stands in" {
   with_services(() => {
     set_peer("satellite", :status(503))
