@@ -48,6 +48,24 @@ test "a blank permission isn't taken for a yes" {
   expect problems_in("{header},use_gauges\na,0,37,maize,2026-10-10,").size == 1
 }
 
+test "a plot's no is obeyed or refused, whatever its column is called" (
+  heading: Text,
+  is_first: Bool,
+) {
+  quoted = "\"{heading.replace(`"`, `""`)}\""
+  row = "a,0,37,maize,2026-10-10"
+  text = if is_first { "{quoted},{header}\nno,{row}" } else { "{header},{quoted}\n{row},no" }
+  plots = parsed(text) catch Invalid(_) { return }
+  expect not plots[0].may_use_gauges
+}
+
+test "other columns are ignored if no permission can be hiding in them" {
+  expect parsed("{header},farmer,use_gauges\na,0,37,maize,2026-10-10,Mutua,yes")[0].may_use_gauges
+
+  no_gauges = Definitions { ..definitions.parse(definitions_json), gauges: none }
+  expect parse("{header},farmer\na,0,37,maize,2026-10-10,Mutua", no_gauges).size == 1
+}
+
 test "a file of the wrong shape is refused" {
   expect problems_in("plot,lat,longitude,crop,planted") == ["there's no column named latitude"]
   expect problems_in("").size == 5
