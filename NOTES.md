@@ -26,7 +26,7 @@
 - Amounts are rounded down to 0.01 mm. One below 0 or above 2,000 mm is no data.
 - A final reading with no usable amount withdraws the preliminary one.
 - A plot on the edge of a square belongs to the square to its north or east. Of gauges at the same distance, the first by id is preferred.
-- Without a `use_gauges` column, every plot may use the permitted gauges. A blank cell in it is refused.
+- If a file is accepted without a `use_gauges` column, every plot may use the permitted gauges. A blank cell in it is refused.
 - One bad or repeated row refuses the whole plots file, and each is named. An unknown name in the definitions is refused too.
 - A count of days in the definitions is at most 3,660, and their dates are before the year 9900.
 - The services are told squares, gauges and dates, and never a plot's id or exact location.

@@ -43,8 +43,9 @@ It prints:
 ## The plots
 
 A CSV file like [example/plots.csv](example/plots.csv), with the columns `plot`, `latitude`,
-`longitude`, `crop` and `planted`. An optional column, `use_gauges`, is `yes` or `no` for each plot.
-Other columns are ignored.
+`longitude`, `crop` and `planted`. The column `use_gauges` is `yes` or `no` for each plot. Other
+columns are ignored. A file can leave out `use_gauges` only if it has no other columns, or the
+definitions have no `gauges`, so that a misspelled heading can't be taken for permission.
 
 ## The lender's definitions
 

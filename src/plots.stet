@@ -31,6 +31,8 @@ Row is csv.Csv
 
 const required_columns: List<Text> = ["plot", "latitude", "longitude", "crop", "planted"]
 
+const no_permission_column = "there's no column named use_gauges, which is needed if there are other columns, in case it's misspelled"
+
 type PlotId = Text where not it.is_empty(), "can't be blank"
 
 data BadRow { reason: Text }
@@ -66,12 +68,18 @@ fn Row.to_plot(self, rules: Definitions) -> Plot {
   }
 }
 
-fn open(text: Str) -> csv.Reader {
+fn open(text: Str, rules: Definitions) -> csv.Reader {
   var reader = csv.named_reader(text, ',')
   reader.rename_columns(name => name.trim().lower_ascii().replace(" ", "_"))
   missing = required_columns.filter(name => not reader.names.has(name))
   if not missing.is_empty() {
     fail Invalid { problems: missing.map(name => "there's no column named {name}") }
+  }
+
+  // Any other column may be the plots' permissions under a wrong name.
+  has_others = reader.names.any(name => not required_columns.has(name))
+  if rules.gauges is not none and has_others and not reader.names.has("use_gauges") {
+    fail Invalid { problems: [no_permission_column] }
   }
 
   reader
@@ -116,5 +124,5 @@ fn read_rows(take reader: csv.Reader, rules: Definitions) -> List<Plot> {
 pub fn parse(text: Str, rules: Definitions) -> List<Plot> {
   claim if succeeds { last read_rows returned all and identical(all, result) }
 
-  read_rows(open(text), rules) catch csv.ParseError(e) { fail Invalid { problems: ["{e}"] } }
+  read_rows(open(text, rules), rules) catch csv.ParseError(e) { fail Invalid { problems: ["{e}"] } }
 }
