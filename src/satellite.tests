@@ -54,6 +54,11 @@ test "a reply that can't be trusted gives no history, and an empty one gives an 
   expect fetched([(200, `{"squares": {"-1.525:37.275": []}}`)]).size == 1
 }
 
+test "a reply whose amounts have another name isn't taken for days that the satellite missed" {
+  body = `{"squares": {"-1.525:37.275": [{"date": "2026-10-01", "rain": 8, "status": "final"}]}}`
+  expect fetched([(200, body)]).is_empty()
+}
+
 test "one request that fails loses only its own squares" {
   rows = List.filled_by(26, at => "p{at},{F64(at) / 10.0},37,beans,2026-10-10,yes")
   body = `{"squares": {"0.025:37.025": [], "2.525:37.025": []}}`
