@@ -220,6 +220,39 @@ test "a day ends at midnight in Kenya" {
   expect last_day(none, midnight) == date("2026-12-10")
 }
 
+// ## Replies in another format
+
+// `peer` answers as usual, but has another name for `field`.
+shared type RenamingServices { peer: Text = "", field: Text = "" }
+
+RenamingServices is Peers {
+  fn respond(edit self, request: PeerRequest) -> FakeResponse {
+    [subject, first, last] = request.query.values() else return FakeResponse { status: 400 }
+    days = date(first).through(date(last))
+    var body = if request.peer == "gauges" {
+      gauge_reply(subject, days, none)
+    } else {
+      satellite_reply(subject, days)
+    }
+
+    if request.peer == @peer { body = body.replace("\"{@field}\":", `"other":`) }
+    FakeResponse { body }
+  }
+}
+
+test "a reply that lacks any of its fields counts as an outage" with Peers = RenamingServices {} {
+  (peer, list) = each(("satellite", "squares"), ("gauges", "readings"))
+  Peers.peer = peer
+  Peers.field = each(list, "date", "mm", "status")
+  with_services(() => {
+    renamed = run_command(command)
+    set_peer(peer, :status(503))
+    outage = run_command(command.replace("report", "outage"))
+    expect renamed.exit_code == 1 and renamed.stdout == outage.stdout
+    expect rows_of("report/days.csv") == rows_of("outage/days.csv")
+  })
+}
+
 // ## The saved report
 
 fn rows_of(file: Str) -> List<Text> {
