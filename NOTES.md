@@ -30,7 +30,7 @@
 - One bad or repeated row refuses the whole plots file, and each is named. An unknown name in the definitions is refused too.
 - A count of days in the definitions is at most 3,660, and their dates are before the year 9900.
 - The services are told squares, gauges and dates, and never a plot's id or exact location.
-- A request is tried up to three times, for 30 seconds each. A reply that's malformed, over 16 MiB or leaves out a square counts as failed. No other source stands in for one whose request failed.
+- A request is tried up to three times, for 30 seconds each. A reply that's malformed, over 16 MiB, or leaves out a square or a reading's `mm`, counts as failed, and isn't asked for again. No other source stands in for one whose request failed.
 - A reply counts only for the dates that were asked for. To that source, any other date is `not fetched`.
 - Nothing is kept between runs, so each one sees the latest final readings.
 - Plots are listed as affected, uncertain and then unaffected, and otherwise in the order of the file.

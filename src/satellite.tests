@@ -59,6 +59,11 @@ test "a reply whose amounts have another name isn't taken for days that the sate
   expect fetched([(200, body)]).is_empty()
 }
 
+test "an mm of null is a day with no amount" {
+  body = `{"squares": {"-1.525:37.275": [{"date": "2026-10-01", "mm": null, "status": "final"}]}}`
+  expect fetched([(200, body)]).values()[0].history.values()[0].mm is none
+}
+
 test "one request that fails loses only its own squares" {
   rows = List.filled_by(26, at => "p{at},{F64(at) / 10.0},37,beans,2026-10-10,yes")
   body = `{"squares": {"0.025:37.025": [], "2.525:37.025": []}}`

@@ -14,7 +14,8 @@ pub fn client(url: Url) -> web.Client {
   web.Client { site: web.site(url), timeout: 30s, retry }
 }
 
-pub data SentReading { date: Date, status: Status, mm: F64? }
+// A null `mm` is some(none). One that's left out may be under another name, so it isn't a gap.
+pub data SentReading { date: Date, status: Status, mm: F64?? } where mm is not none, "has no mm"
 
 pub SentReading is Json
 
@@ -26,7 +27,7 @@ pub fn answer(asked: Span, sent: [SentReading]) -> Answer {
   history = readings.settle(sent.map(one => Reading {
     date: one.date,
     status: one.status,
-    mm: usable_mm(one.mm),
+    mm: usable_mm(one.mm else panic("a reading has an mm")),
   }))
 
   Answer { asked, history }
