@@ -23,6 +23,11 @@ fn refusal_after(before: Str, after: Str) -> Text {
   "accepted"
 }
 
+test "last year's dates for the rains are refused" {
+  expect refusal_after(`"2026-10-01", "last": "2026-11-20"`, `"2025-10-01", "last": "2025-11-20"`)
+    == "planting and rains.start_between must all be within 365 days, so check their years"
+}
+
 test refusal_after {
   `"gauges"`, `"guages"`                        => `line 27: guages isn't allowed here. Did you mean gauges?`
   `"wet_day_mm": 1`, `"wet_day_mm": 0`          => `"wet_day_mm": must be more than 0`
