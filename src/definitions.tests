@@ -39,3 +39,24 @@ test refusal_after {
   "2026-11-20", "9999-12-31"                    => `"rains.start_between": must be before the year 9900`
   `"max_km": 10`, `"max_km": -1`                => `"gauges.max_km": can't be negative`
 }
+
+type DaysAway = Int where 0 <= it <= 180
+type Years = Int where -2000 <= it <= 7000
+
+test "a season's dates are accepted, unless only some of them are in another year" (
+  days: [DaysAway; 4],
+  years: Years,
+  is_moved: [Bool; 4],
+) {
+  // Both spans have 15 November.
+  dates = List.filled_by(4, at => {
+    day = date("2026-11-15").plus_days(if at % 2 == 0 { -days[at] } else { days[at] })
+    day?.plus_months(if is_moved[at] { 12 * years } else { 0 }) else panic("it's in the calendar")
+  })
+
+  text = definitions_json
+    .replace(`"2026-10-01", "last": "2026-11-30"`, "\"{dates[0]}\", \"last\": \"{dates[1]}\"")
+    .replace(`"2026-10-01", "last": "2026-11-20"`, "\"{dates[2]}\", \"last\": \"{dates[3]}\"")
+  is_one_season = years == 0 or is_moved.all(moved => moved == is_moved[0])
+  if is_one_season { _ = parse(text) } else { expect parse(text) fails _ }
+}
