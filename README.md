@@ -50,7 +50,8 @@ definitions have no `gauges`, so that a misspelled heading can't be taken for pe
 ## The lender's definitions
 
 A JSON file for one season, like [example/definitions.json](example/definitions.json). That file's
-numbers are only an illustration.
+numbers are only an illustration. The dates of `planting` and `start_between` must all be within 365
+days, so that plots can't be judged by another year's rains.
 
 | Name | Meaning |
 |-|-|

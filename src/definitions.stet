@@ -17,6 +17,8 @@ pub data Definitions {
   crops: Map<Text, Crop>,
   gauges: Gauges?,
 }
+  where planting.joined(rains.start_between).day_count() <= 365,
+    "planting and rains.start_between must all be within 365 days, so check their years"
 
 pub data Rains {
   start_between: SeasonDates,

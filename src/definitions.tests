@@ -40,6 +40,11 @@ test refusal_after {
   `"max_km": 10`, `"max_km": -1`                => `"gauges.max_km": can't be negative`
 }
 
+test "a season's dates can take up 365 days, and no more" {
+  expect refusal_after("2026-11-30", "2027-09-30") == "accepted"
+  expect refusal_after("2026-11-30", "2027-10-01") != "accepted"
+}
+
 type DaysAway = Int where 0 <= it <= 180
 type Years = Int where -2000 <= it <= 7000
 

@@ -17,6 +17,8 @@ pub spec fn Span.covers(self, other: Span) -> Bool {
   epoch_day(@first) <= epoch_day(other.first) and epoch_day(other.last) <= epoch_day(@last)
 }
 
+pub fn Span.day_count(self) -> Int { time.days_between(@first, @last) + 1 }
+
 pub fn Span.text(self) -> Text { "{@first} to {@last}" }
 
 // Returns the shortest span that covers both.
