@@ -320,6 +320,35 @@ test "whatever fails, a report is whole or absent, and no definite verdict chang
   })
 }
 
+// ## Amounts with many places
+
+// Sends `burst` from 1 October, and 1 mm on each day after it.
+shared type BurstServices { burst: List<Text> = [] }
+
+BurstServices is Peers {
+  fn respond(edit self, request: PeerRequest) -> FakeResponse {
+    [square, first, last] = request.query.values() else return FakeResponse { status: 400 }
+    var sent = List<Text>()
+    for at, day in date(first).through(date(last)) {
+      mm = @burst.get(at) else "1"
+      sent.push("\{\"date\": \"{day}\", \"mm\": {mm}, \"status\": \"final\"\}")
+    }
+
+    FakeResponse { body: "\{\"squares\": \{\"{square}\": [{sent.join(",")}]\}\}" }
+  }
+}
+
+fn rains_started() -> Text {
+  write_file("plots.csv", "{plots_header}\na,0,37,maize,2026-10-01,no")
+  expect run_command(command).exit_code == 0
+  cells_of("report/plots.csv")[0][6]
+}
+
+test "three days of 6.667 mm start rains that need 20" with Peers = BurstServices {} {
+  Peers.burst = ["6.667", "6.667", "6.667"]
+  with_services(() => { expect rains_started() == "2026-10-01" })
+}
+
 // ## Random seasons, against a model
 
 // Like real services, these send only the dates that they're asked for.
