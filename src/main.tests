@@ -349,6 +349,28 @@ test "three days of 6.667 mm start rains that need 20" with Peers = BurstService
   with_services(() => { expect rains_started() == "2026-10-01" })
 }
 
+type Share = Int where 1 <= it <= 1000
+type Fine = Decimal(13)
+
+test "the rains start just when the amounts as sent have the total" (
+  shares: [Share; 3],
+  is_short: Bool,
+) with Peers = BurstServices {} {
+  // Each day has 2 mm and its share of the rest.
+  rest: Fine = if is_short { 13.99999 } else { 14 }
+  parts = rest.split_by_weights(shares.map(share => Int(share))) else panic("there are shares")
+  Peers.burst = parts.map(part => "{part + 2}")
+  with_services(() => {
+    expect rains_started() == if is_short { "failed" } else { "2026-10-01" }
+
+    // An officer can check that from the evidence.
+    for at, row in cells_of("report/days.csv")[..3] {
+      shown = Fine.read(row[3]) else panic("the day has an amount")
+      expect 0 <= parts[at] + 2 - shown < 0.000001
+    }
+  })
+}
+
 // ## Random seasons, against a model
 
 // Like real services, these send only the dates that they're asked for.
