@@ -23,7 +23,7 @@
 ## Other rules
 - Days after `--through` are treated as missing. So a plot can be affected in mid-season, but is unaffected only once the days to come can't make a dry spell. `--through` can't be after yesterday in Kenya.
 - If a crop's day 1 is in doubt, every possible day 1 has to give the same definite verdict by itself. That can leave a plot uncertain even though no filling of its gaps would change its verdict, and can make a reported range wider than it need be.
-- Amounts are rounded down to 0.01 mm. One below 0 or above 2,000 mm is no data.
+- Amounts are rounded down to a millionth of a millimetre. The total that starts the rains allows for that, so it's met if it's short by less than a millionth for each day. An amount below 0 or above 2,000 mm is no data.
 - A final reading with no usable amount withdraws the preliminary one.
 - A plot on the edge of a square belongs to the square to its north or east. Of gauges at the same distance, the first by id is preferred.
 - If a file is accepted without a `use_gauges` column, every plot may use the permitted gauges. A blank cell in it is refused.

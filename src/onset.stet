@@ -6,6 +6,8 @@ const days_in_the_calendar = 3_652_425  // A Date is in the years 0 to 9999.
 
 // The rains start on the first wet day of `search` that begins `over_days` days with `total_mm`
 // between them, unless the next `watch_days` days have a dry run of `false_start_dry_days`.
+// Each amount lost less than a unit when it was rounded down, and the total allows for that. So
+// three thirds of `total_mm` are enough.
 pub data Rule {
   search: Window,
   wet_mm: Mm,
@@ -23,7 +25,7 @@ spec fn Rule.is_met(self, rain: [Mm], day: Int) -> Bool {
   0 <= day
     and watch_from <= rain.size
     and rain[day] >= @wet_mm
-    and rain[day..watch_from].sum(mm => mm.units) >= @total_mm.units
+    and rain[day..watch_from].sum(mm => mm.units) + @over_days > @total_mm.units
     and not has_dry_run(rain, watch_from, watch_from + @watch_days, @false_start_dry_days, @wet_mm)
 }
 
@@ -43,7 +45,7 @@ fn Rule.accepts(self, rain: [Mm], day: Size) -> Bool {
 
   watched = Window { first: day + @over_days, end: day + @over_days + @watch_days }
   rain[day] >= @wet_mm
-    and rain[day..watched.first].sum(mm => mm.units) >= @total_mm.units
+    and rain[day..watched.first].sum(mm => mm.units) + @over_days > @total_mm.units
     and dry_runs.longest(rain, watched, @wet_mm) < @false_start_dry_days
 }
 

@@ -1,9 +1,9 @@
 // Amounts of rain, and what can be said of a run of days when some of them have no data.
 
-pub type Hundredths = Decimal(2)
+pub type Millionths = Decimal(6)
 
 // Millimetres of rain. The most ever measured in a day is 1,825.
-pub type Mm = Hundredths where 0 <= it <= 2000
+pub type Mm = Millionths where 0 <= it <= 2000
 
 const no_rain: Mm = 0
 const most_rain: Mm = 2000

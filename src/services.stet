@@ -2,7 +2,7 @@
 import json { Json }
 import time { Date }
 import web
-import ./rain { Hundredths, Mm }
+import ./rain { Millionths, Mm }
 import ./readings { Answer, Reading, Status }
 import ./spans { Span }
 
@@ -21,7 +21,7 @@ pub SentReading is Json
 
 // An impossible amount, such as the -9999 that often marks a gap, is no data. Rounding down keeps a
 // day that's just under the lender's threshold dry.
-fn usable_mm(sent: F64?) -> Mm? { Mm.of(try Hundredths.from_float(try sent, :floor)) }
+fn usable_mm(sent: F64?) -> Mm? { Mm.of(try Millionths.from_float(try sent, :floor)) }
 
 pub fn answer(asked: Span, sent: [SentReading]) -> Answer {
   history = readings.settle(sent.map(one => Reading {
@@ -36,7 +36,8 @@ pub fn answer(asked: Span, sent: [SentReading]) -> Answer {
 test usable_mm {
   0.0        => 0
   0.3        => 0.3
-  0.9999     => 0.99
+  0.9999     => 0.9999
+  0.9999999  => 0.999999
   none       => none
   -0.001     => none
   -9999.0    => none
@@ -45,6 +46,9 @@ test usable_mm {
 }
 
 test "an amount in hundredths is kept exactly, though its float may be just under it" {
-  for units in 0..=200_000 { expect usable_mm(F64(units) / 100.0)?.units == units }
+  for units in 0..=200_000 {
+    expect usable_mm(F64(units) / 100.0)?.units == units * 10_000
+  }
+
   expect usable_mm(2000.01) is none
 }

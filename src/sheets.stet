@@ -46,6 +46,12 @@ fn source_name(source: Source) -> Text {
   }
 }
 
+// Shows two places, and any more that the amount has.
+fn mm_text(mm: Mm) -> Text {
+  all_places = "{mm}"
+  all_places.first_bytes(max(all_places.size - 4, all_places.without_trailing_zeros().size))
+}
+
 // Whether a day would count toward a dry spell.
 spec fn counts_as_dry(rain: [Mm], position: Int, wet_mm: Mm) -> Bool {
   has_dry_run(rain, position, position + 1, 1, wet_mm)
@@ -73,7 +79,7 @@ fn day_cells(
   // A measured day has its one source's reading, and any other has no amount or source.
   claim if result is some(cells) {
     if day is :measured(used) {
-      cells[2] == "{used.mm}"
+      cells[2] == mm_text(used.mm)
         and cells[3] == source_names[used.source]
         and cells[4] == used.status.name
     } else {
@@ -86,7 +92,7 @@ fn day_cells(
     :measured(used) => [
       date,
       if used.mm < season.terms.rains.wet_mm { "dry" } else { "wet" },
-      "{used.mm}",
+      mm_text(used.mm),
       source_names[used.source],
       used.status.name,
     ]

@@ -18,3 +18,11 @@ test second_day {
   :not_fetched     => "2026-10-02|not fetched|||"
   :to_come         => "no row"
 }
+
+test mm_text {
+  0        => "0.00"
+  2000     => "2000.00"
+  4.5      => "4.50"
+  6.667    => "6.667"
+  0.000001 => "0.000001"
+}
