@@ -491,3 +491,24 @@ test "a random season's report agrees with the model" (seed: u64) with Peers = M
     expect listed == grouped and run.stdout == printed
   })
 }
+
+test "a verdict that a final reading then overturns was marked" with Peers = ModelServices {} {
+  for day in 0..12 {
+    Peers.sent.push(model.Sent { source: "middle", day, status: "final", mm: 0 })
+    for mm in [12, 13] {
+      Peers.sent.push(model.Sent { source: "0.025:37.025", day, status: "preliminary", mm })
+    }
+  }
+
+  with_services(() => {
+    write_file("rules.json", model.definitions_json)
+    write_file("plots.csv", "{plots_header}\na,0.01,37.01,maize,{date_of(0)},yes")
+    expect run_command(command).stdout.contains("the rains failed (on preliminary readings)\n")
+
+    for day in 0..12 {
+      Peers.sent.push(model.Sent { source: "0.025:37.025", day, status: "final", mm: 13 })
+    }
+
+    expect run_command(command.replace("report", "later")).stdout.contains("1 unaffected")
+  })
+}
