@@ -101,6 +101,12 @@ pub spec fn Fetched.lacks(self, source: Source, date: Date) -> Bool {
   reading.mm is none
 }
 
+spec fn Fetched.is_preliminary(self, source: Source, date: Date) -> Bool {
+  @history(source, date) is some(history)
+    and history.get(date) is some(reading)
+    and reading.status is :preliminary
+}
+
 // Takes the first source that has an amount. It doesn't look past one that couldn't be fetched
 // or wasn't asked for this date, which may have an amount that says otherwise.
 fn Fetched.day(self, sources: [Source], date: Date) -> Day {
@@ -168,6 +174,27 @@ proof fn runs_agree_on_a_day_that_both_fetched(
   claim one.day(sources, date) is :not_fetched
     or other.day(sources, date) is :not_fetched
     or one.day(sources, date) == other.day(sources, date)
+}
+
+// Whether a later run got the same readings wherever both got an answer, apart from those that were
+// preliminary, which may have become anything.
+pub spec fn Fetched.is_revised_by(self, later: Fetched) -> Bool {
+  every source: Source {
+    every date: Date {
+      if @history(source, date) is some(ours) and later.history(source, date) is some(theirs) {
+        @is_preliminary(source, date) or ours.get(date) == theirs.get(date)
+      }
+    }
+  }
+}
+
+proof fn a_final_day_stands(earlier: Fetched, later: Fetched, sources: [Source], date: Date) {
+  require earlier.is_revised_by(later)
+
+  claim if earlier.day(sources, date) is :measured(used) and used.status is :final {
+    later.day(sources, date) is :not_fetched
+      or later.day(sources, date) == earlier.day(sources, date)
+  }
 }
 
 // A plot's sources, best first, and each day of its season.
@@ -265,5 +292,26 @@ pub proof fn a_complete_run_only_fills_gaps(
       partial.sources,
       season.date_at(position),
     )
+  }
+}
+
+pub proof fn a_revised_run_keeps_the_final_amounts(
+  earlier: Fetched,
+  first: Evidence,
+  later: Fetched,
+  revised: Evidence,
+  season: Season,
+  through: Date,
+) {
+  require earlier.is_revised_by(later), identical(first.sources, revised.sources)
+  require first.is_from(earlier, season, through), revised.is_from(later, season, through)
+  require not revised.days.has(:not_fetched)
+
+  claim only_fills_gaps(first.final_amounts(), revised.amounts())
+
+  prove every position, day in first.days {
+    if day is :measured(used) and used.status is :final { day == revised.days[position] }
+  } by {
+    a_final_day_stands(earlier, later, first.sources, season.date_at(position))
   }
 }

@@ -3,7 +3,9 @@ import time { Date }
 import ./crops { Stage }
 import ./definitions { Gauges, Season }
 import ./dry_runs { longest }
-import ./evidence { Day, Evidence, Fetched, a_complete_run_only_fills_gaps }
+import ./evidence {
+  Day, Evidence, Fetched, a_complete_run_only_fills_gaps, a_revised_run_keeps_the_final_amounts,
+}
 import ./onset
 import ./plots { Plot }
 import ./rain { Extremes, Mm, could_be, extremes, extremes_surround_the_truth }
@@ -295,4 +297,36 @@ pub proof fn an_unmarked_verdict_needs_only_final_readings(
   finals = evidence.final_amounts()
   verdicts.missing_days_cannot_change_a_definite_verdict(terms, finals, truth, rains_start)
   verdicts.filling_gaps_keeps_a_definite_verdict(terms, finals, evidence.amounts())
+}
+
+// Whatever replaces the preliminary readings, a later run that fetches all of a plot's days repeats
+// a definite verdict that wasn't marked.
+pub proof fn final_readings_cannot_overturn_an_unmarked_verdict(
+  earlier: Fetched,
+  later: Fetched,
+  plot: Plot,
+  gauges: Gauges?,
+  through: Date,
+) {
+  spec terms = plot.season.terms
+
+  require earlier.is_revised_by(later)
+
+  claim if earlier.evidence(plot, gauges, through) returns first
+      and later.evidence(plot, gauges, through) returns revised
+      and not revised.days.has(:not_fetched)
+      and assess(plot.season, first) returns found {
+    found.verdict is :uncertain
+      or found.rests_on_preliminary
+      or found.verdict == terms.verdict(revised.amounts())
+  }
+
+  // Both runs have all of the first one's final amounts, and those alone give its verdict.
+  if earlier.evidence(plot, gauges, through) returns first
+      and later.evidence(plot, gauges, through) returns revised
+      and not revised.days.has(:not_fetched) {
+    a_revised_run_keeps_the_final_amounts(earlier, first, later, revised, plot.season, through)
+    verdicts.filling_gaps_keeps_a_definite_verdict(terms, first.final_amounts(), first.amounts())
+    verdicts.filling_gaps_keeps_a_definite_verdict(terms, first.final_amounts(), revised.amounts())
+  }
 }
