@@ -18,7 +18,7 @@
 7. A service that's down can make a plot uncertain, but never gives it a different definite verdict.
 8. A reading counts only for its own date, and never for one after `--through`.
 9. If the crop started, a stage's reported range has its true longest dry run, whatever fell on the missing days.
-10. A definite verdict that needs a preliminary reading is marked.
+10. A definite verdict that needs a preliminary reading is marked, so final readings that replace preliminary ones never overturn an unmarked one.
 
 ## Other rules
 - Days after `--through` are treated as missing. So a plot can be affected in mid-season, but is unaffected only once the days to come can't make a dry spell. `--through` can't be after yesterday in Kenya.

@@ -31,7 +31,8 @@ It prints:
 - **plots.csv:** each plot's verdict and reason, when its rains started, and each stage's longest dry
   run. Where days are missing, those are ranges, such as `flowering 3 to 12`.
 - **days.csv:** each of a plot's days, as `dry`, `wet`, `no data` or `not fetched`, with its
-  millimetres, its one source, whether it's final, and the crop's stage.
+  millimetres, its one source, whether it's final, and the crop's stage. A gauge's day is
+  preliminary while the satellite or a nearer gauge has only a preliminary reading with no amount.
 
 | Exit code | Meaning |
 |-|-|
@@ -95,9 +96,10 @@ Proved of the evidence:
 - A plot's sources are its satellite square, and then its gauges, nearest first. Those are all the
   gauges within `max_km` that both the definitions and the plot permit, once each, and no others.
   Working out a square or a distance is only tested.
-- Each day has its own date's amount and status from one source, the first that has an amount. A
-  source is passed over only if it was asked for that date and had none. A day after `--through` is
-  never measured, and a day that isn't measured reaches the verdict as missing.
+- Each day has its own date's amount from one source, the first that has an amount. A source is
+  passed over only if it was asked for that date and had none. The day is preliminary just when that
+  source's reading is, or one that was passed over. A day after `--through` is never measured, and a
+  day that isn't measured reaches the verdict as missing.
 - The planned requests cover each plot's season up to `--through`, and ask each of its gauges about
   every day that the satellite had no amount for. Sending them, and filing each reply under its
   source and dates, is only tested.
@@ -112,9 +114,10 @@ Proved of the report:
 - Whatever fell on the missing days, if the crop started, each stage's longest dry run is in the
   range that's found for it. Putting that range into words is only tested.
 - A definite verdict is marked as resting on preliminary readings just when it would be uncertain
-  without them. An unmarked one is right even if they're all wrong. That takes a gauge's final
-  reading as true, though the satellite may yet publish another amount for that day. Printing the
-  mark is only tested.
+  without its preliminary days. An unmarked one is right even if they're all wrong. Whatever replaces
+  the preliminary readings, a run with the same `--through` that fetches all of the plot's days
+  repeats it. That supposes that no final reading changes, and that no source publishes a day that it
+  had left out. Printing the mark is only tested.
 
 Apart from working out a verdict, it isn't proved that nothing crashes, and these say nothing of a
 run that does. The limits on inputs, such as that a stage's days are in order, are checked as they're

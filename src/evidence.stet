@@ -89,7 +89,8 @@ fn Fetched.history(self, source: Source, date: Date) -> read History? {
   if answer.asked.has(date) { answer.history } else { none }
 }
 
-// `source` is a position in the plot's list of sources.
+// `source` is a position in the plot's list of sources. The day is preliminary if that source's
+// reading is, or a better source's, since the final one may then have an amount.
 pub data Measurement { source: Size, mm: Mm, status: Status }
 
 pub type Day = measured(Measurement) | no_data | not_fetched | to_come
@@ -115,8 +116,12 @@ fn Fetched.day(self, sources: [Source], date: Date) -> Day {
       and @history(sources[used.source], date) is some(history)
       and history.get(date) is some(reading)
       and reading.mm == some(used.mm)
-      and reading.status == used.status
       and every better in sources[..used.source] { @lacks(better, date) }
+  }
+
+  claim if result is :measured(used) {
+    (used.status is :preliminary)
+      == any at in 0..=used.source { @is_preliminary(sources[at], date) }
   }
 
   claim (result is :no_data) == every source in sources { @lacks(source, date) }
@@ -126,10 +131,16 @@ fn Fetched.day(self, sources: [Source], date: Date) -> Day {
     }
   }
 
+  var status = Status.final
   for position, source in sources {
+    invariant (status is :preliminary)
+      == any at in 0..position { @is_preliminary(sources[at], date) }
+
     history = @history(source, date) else return :not_fetched
-    if history.get(date) is some(reading) and reading.mm is some(mm) {
-      return :measured(Measurement { source: position, mm, status: reading.status })
+    reading = history.get(date) else continue
+    if reading.status is :preliminary { status = :preliminary }
+    if reading.mm is some(mm) {
+      return :measured(Measurement { source: position, mm, status })
     }
   }
 

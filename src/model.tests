@@ -105,6 +105,7 @@ pub data Seen { cells: Text, mm: Int? = none, is_final: Bool = false }
 pub fn World.seen(self, farm: Farm, day: Int) -> Seen {
   if day > @through { return Seen { cells: "" } }
   if @down.has("satellite") { return Seen { cells: "not fetched|||" } }
+  var is_final = true
   for (source, name) in farm.village.sources()
       .first_items(if farm.use_gauges == "yes" { 3 } else { 1 }) {
     if @down.has(source) { return Seen { cells: "not fetched|||" } }
@@ -112,9 +113,11 @@ pub fn World.seen(self, farm: Farm, day: Int) -> Seen {
     finals = all.filter(one => one.status == "final")
     standing = if finals.is_empty() { all } else { finals }
     Sent { mm, status, .. } = standing.first() else continue
+    is_final = is_final and status == "final"
     if mm < 0 or standing.any(one => one.mm != mm) { continue }
     word = if mm < 2 { "dry" } else { "wet" }
-    return Seen { cells: "{word}|{mm}.00|{name}|{status}", mm, is_final: status == "final" }
+    shown = if is_final { "final" } else { "preliminary" }
+    return Seen { cells: "{word}|{mm}.00|{name}|{shown}", mm, is_final }
   }
 
   Seen { cells: "no data|||" }
