@@ -85,6 +85,15 @@ pub fn Fetched.answer(self, source: Source) -> read Answer? {
 
 // Returns a source's readings, if it answered a request that had this date.
 fn Fetched.history(self, source: Source, date: Date) -> read History? {
+  // The claims below rely on this one: the readings are that source's own, and it was asked.
+  spec sent = match source {
+    :satellite(square) => @squares.get(square)
+    :gauge(near) => @gauges.get(near.id)
+  }
+
+  claim (result is not none) == (sent is some(own) and own.asked.first <= date <= own.asked.last)
+  claim if result is some(history) { sent is some(own) and identical(history, own.history) }
+
   answer = try @answer(source)
   if answer.asked.has(date) { answer.history } else { none }
 }
