@@ -6,7 +6,10 @@
 - **Does a dry run that crosses a stage's edge count?** Only its days inside the stage do. Stages may overlap, so the lender can add one that spans two.
 - **Does a gauge's final reading replace the satellite's preliminary one?** No. Finals replace preliminaries of the same source, and gauges only fill gaps. Likewise, a nearer gauge's preliminary reading comes before a farther one's final.
 - **May a definite verdict rest on preliminary readings?** Yes, so that help can be early. It's marked if it would be uncertain without them.
-- **Should a verdict that rests on a gauge's final reading be marked too?** It isn't. But if the satellite later publishes an amount for a day that it missed, that takes the gauge's place, so a later run can overturn even an unmarked verdict. `gauge_days` in plots.csv shows which plots that could happen to.
+- **Should a verdict be marked if it rests on a gauge's final reading for a day that the satellite left out?** It isn't, since a day that's late looks like one that's missing for good. But if the satellite publishes it later, that takes the gauge's place, and can overturn even an unmarked verdict. `gauge_days` in plots.csv shows which plots that could happen to. The alternative is to mark every verdict that needs such a day.
+- **May a gauge fill a day whose satellite readings disagree?** Yes. Two final readings of 12 and 13 mm give no amount, so a gauge's 0 makes the day dry. The alternative is to leave it without data.
+- **Should `use_gauges` always be required?** It's required if the file has other columns and the definitions have gauges. A file with only the five required columns lets every plot use them.
+- **May a plot be uncertain though no rain on its missing days could change its verdict?** Yes, occasionally, when its day 1 is in doubt (see below). The alternative is a slower search over the gaps.
 
 ## Rules that must always hold
 1. A day without data is never counted as dry or as wet.
@@ -27,7 +30,7 @@
 - A final reading with no usable amount withdraws the preliminary one.
 - A plot on the edge of a square belongs to the square to its north or east. Of gauges at the same distance, the first by id is preferred.
 - If a file is accepted without a `use_gauges` column, every plot may use the permitted gauges. A blank cell in it is refused.
-- One bad or repeated row refuses the whole plots file, and each is named. An unknown name in the definitions is refused too.
+- One bad or repeated row refuses the whole plots file, and each is named. So do two columns with the same name, even ignored ones. An unknown name in the definitions is refused too.
 - A count of days in the definitions is at most 3,660, and their dates are before the year 9900.
 - The services are told squares, gauges and dates, and never a plot's id or exact location.
 - A request is tried up to three times, for 30 seconds each. A reply that's malformed, over 16 MiB, or leaves out a square or a reading's `mm`, counts as failed, and isn't asked for again. No other source stands in for one whose request failed.
@@ -35,3 +38,5 @@
 - Nothing is kept between runs, so each one sees the latest final readings.
 - Plots are listed as affected, uncertain and then unaffected, and otherwise in the order of the file.
 - A plot's evidence begins at its planting or the earliest start of the rains, whichever is first. It ends on the last day that could matter, or at `--through` if that's sooner.
+- In the sheets, an id that a spreadsheet would change or run, such as `007` or `=a`, has a `'` before it.
+- A run that's killed while it saves leaves the folder `.partial-tree-of-NAME` beside `--out`, until the next run with that name.

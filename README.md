@@ -123,12 +123,15 @@ Apart from working out a verdict, it isn't proved that nothing crashes, and thes
 run that does. The limits on inputs, such as that a stage's days are in order, are checked as they're
 read.
 
-Also only tested: reading the inputs and replies, rounding amounts, the size of a request, the date of
-yesterday, the wording of reasons and lines, the dates shown for the start of the rains, the counts of
-days, the names of a day's source and stage, the order of plots with the same verdict, writing the
-rows to the files, and the exit codes.
+These proofs are about amounts rounded down to a millionth of a millimetre, and NOTES.md says how the
+total that starts the rains allows for that.
+
+Also only tested: reading the inputs and replies, rounding and printing amounts, the size of a request,
+the date of yesterday, the wording of reasons and lines, the dates shown for the start of the rains, the
+counts of days, the names of a day's source and stage, the order of plots with the same verdict, writing
+the rows to the files, and the exit codes.
 
 Verdicts are compared with a model that fills the gaps with every mix of dry, wet and stormy days.
 Whole reports are compared with another model, on random seasons with gaps, revised readings and
 outages. The command is also run against failing services and disks, to test that a report is whole or
-absent. In one trial, 100,000 plots took 10 seconds and 430 MB of memory, and their evidence was 640 MB.
+absent. In one trial, 100,000 plots took 7 seconds and 150 MB of memory, and their evidence was 640 MB.
