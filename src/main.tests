@@ -151,6 +151,17 @@ test "a misspelled use_gauges heading is refused, and doesn't let the gauges in"
   })
 }
 
+test "two ditto marks are refused, and don't swallow the plots between them" {
+  rows = [("A", "by the river"), ("B", `"`), ("C", "hill"), ("D", `"`), ("E", "")].map(
+    ((id, notes)) => "{id},-1.57,37.24,beans,2026-10-05,yes,{notes}\n"
+  )
+  with_services(() => {
+    write_file("plots.csv", "{plots_header},notes\n{rows.join("")}")
+    expect run_command(command) == refusal("in the plots, a cell has a line break, on line 3")
+    expect Peers.asked.is_empty() and read_file("report/plots.csv") is none
+  })
+}
+
 test "with the satellite down, every plot is uncertain and no gauge stands in" {
   with_services(() => {
     set_peer("satellite", :status(503))
