@@ -124,5 +124,10 @@ fn read_rows(take reader: csv.Reader, rules: Definitions) -> List<Plot> {
 pub fn parse(text: Str, rules: Definitions) -> List<Plot> {
   claim if succeeds { last read_rows returned all and identical(all, result) }
 
+  // There's a plot for each line that isn't empty, apart from the header.
+  claim if succeeds {
+    result.size == text.lines().count(line => not line.is_empty()) - 1
+  }
+
   read_rows(open(text, rules), rules) catch csv.ParseError(e) { fail Invalid { problems: ["{e}"] } }
 }

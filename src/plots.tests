@@ -72,3 +72,139 @@ test "a file of the wrong shape is refused" {
   expect problems_in("{header}\na,0,37")
     == ["a row has a different number of cells than the header, on line 2"]
 }
+
+// ## A plot for each line
+
+const noted_header = "{header},use_gauges,notes"
+
+fn cells_for(id: Str) -> List<Text> { [id, "-1.57", "37.24", "beans", "2026-10-05", "yes", "hill"] }
+
+fn row_with(id: Str, column: Size, cell: Str) -> Text {
+  var cells = cells_for(id)
+  cells[column] = cell
+  cells.join(",")
+}
+
+fn line_break_on(line: Int) -> Text { "a cell has a line break, on line {line}" }
+
+table Note | text: Str {
+  plain    | "hill"
+  ditto    | `"`
+  opening  | `"by the`
+  closing  | `a pipe of 2"`
+  quoted   | `"by the river, east"`
+}
+
+test "each line gives one plot or the file is refused, whatever the notes are" (
+  heading: Note,
+  notes: List<Note>,
+) {
+  ids = List.filled_by(notes.size, at => "p{at}")
+  var text = "{header},use_gauges,{heading.text}\n"
+  for at, note in notes { text.add("{row_with(ids[at], 6, note.text)}\n") }
+  plots = parsed(text) catch Invalid(_) { return }
+  expect plots.map(plot => plot.id) == ids
+}
+
+table LineBreak | text: Str {
+  lf            | "\n"
+  cr            | "\r"
+  crlf          | "\r\n"
+  blank_line    | "\n\n"
+}
+
+type Column = Size where it < 7
+type Edge = start | middle | end
+
+data BrokenCell { column: Column, edge: Edge, line_break: LineBreak }
+
+fn BrokenCell.among(self, take cells: List<Text>) -> Text {
+  edit cell = cells[@column]
+  cell.insert(
+    match @edge {
+      :start => 0
+      :middle => 1
+      :end => cell.size
+    },
+    @line_break.text,
+  )
+  cell = "\"{cell}\""
+  cells.join(",")
+}
+
+type Written = blank | quoted_comma | doubled_quote | unknown_crop | short | broken(BrokenCell)
+
+test "each row with a line break is named by its first line, along with other bad rows" (
+  rows: List<Written>,
+  is_crlf: Bool,
+) {
+  ending = if is_crlf { "\r\n" } else { "\n" }
+  var text = copy noted_header, ids = List<Text>(), problems = List<Text>()
+  for at, row in rows {
+    id = "p{at}"
+    text.add(ending)
+    line = text.count("\n") + 1
+    text.add(match row {
+      :blank => ""
+      :quoted_comma => row_with(id, 6, `"by the river, east"`)
+      :doubled_quote => row_with(id, 6, `""""`)
+      :unknown_crop => row_with(id, 3, "rice")
+      :short => "{id},0,37"
+      :broken(cell) => cell.among(cells_for(id))
+    })
+
+    match row {
+      :blank => {}
+      :quoted_comma | :doubled_quote => ids.push(id)
+      :unknown_crop => problems.push("crop: \"rice\" isn't defined, on line {line}")
+      :short =>
+        problems.push("a row has a different number of cells than the header, on line {line}")
+      :broken(_) => problems.push(line_break_on(line))
+    }
+  }
+
+  expect problems_in(text) == problems
+  if problems.is_empty() { expect parsed(text).map(plot => plot.id) == ids }
+}
+
+test "a heading with a line break is named, and so is a row below it" (
+  heading: BrokenCell,
+  cell: BrokenCell,
+) {
+  top = "\n{heading.among(noted_header.split(',').map(name => copy name))}\n"
+  expect problems_in(top + cell.among(cells_for("a"))).filter(one => one.contains("line break"))
+    == [line_break_on(2), line_break_on(top.count("\n") + 1)]
+}
+
+// In `file`, # stands for the first six headings, and * for a good plot's cells after its id.
+fn refusals(file: Str) -> List<Text> {
+  problems_in(
+    file.replace("#", "{header},use_gauges").replace("*", "-1.57,37.24,beans,2026-10-05,yes")
+  )
+}
+
+test "a line break is refused in an ignored column, at a cell's edge and in a heading" {
+  rice = "B,-1.57,37.24,rice,2026-10-05,yes,"
+  expect refusals("#,notes\nA,*,\"by the\nriver\"\n{rice}\nC,*,\"on the\nhill\"\n")
+    == [line_break_on(2), `crop: "rice" isn't defined, on line 4`, line_break_on(5)]
+  expect refusals("#,notes\r\n\"A\r\n\",*,\r\n") == [line_break_on(2)]
+  expect refusals("#,\"notes\nA,*,\"\nB,*,\n") == [line_break_on(1)]
+  expect refusals("#,\"notes\nA,*,\"\n{rice}\n")
+    == [line_break_on(1), `crop: "rice" isn't defined, on line 3`]
+}
+
+test "a line break is named even if its row is malformed" {
+  expect refusals("#,farmer,notes\nA,*,\",hill\nB,*,Mutua,\"\n") == [line_break_on(2)]
+  expect refusals("#,notes\nA,*,\"\nB,*,\n")
+    == [line_break_on(2), "a quote isn't closed, on line 2"]
+  expect refusals("#,notes\nA,*,by the\rriver\nB,*,\"on the\nhill\"") == [
+    line_break_on(2),
+    "a CR isn't followed by an LF, on line 2 (a line has to end in LF or CRLF)",
+    line_break_on(3),
+  ]
+}
+
+test "quoted commas, doubled quotes, blank lines and CRLF endings are accepted" {
+  file = "#,notes\r\nA,*,\"by the river, east\"\r\n\r\nB,*,\"\"\"\"\r\nC,*,\"a 2\"\" pipe\"\r\n"
+  expect refusals(file).is_empty()
+}
