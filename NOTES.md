@@ -17,7 +17,7 @@
 3. Each measured day of a plot comes from exactly one source.
 4. A final reading replaces a preliminary one, in whichever order they arrive.
 5. A gauge only fills a day that the satellite missed, and only if it's permitted and near the plot.
-6. Every plot is on the list exactly once.
+6. Every line that's written for a plot gives exactly one plot on the list, or the file is refused.
 7. A service that's down can make a plot uncertain, but never gives it a different definite verdict.
 8. A reading counts only for its own date, and never for one after `--through`.
 9. If the crop started, a stage's reported range has its true longest dry run, whatever fell on the missing days.
@@ -31,6 +31,7 @@
 - A plot on the edge of a square belongs to the square to its north or east. Of gauges at the same distance, the first by id is preferred.
 - If a file is accepted without a `use_gauges` column, every plot may use the permitted gauges. A blank cell in it is refused.
 - One bad or repeated row refuses the whole plots file, and each is named. So do two columns with the same name, even ignored ones. An unknown name in the definitions is refused too.
+- A row with a line break is named as `a cell has a line break, on line N`, where N is its first line, and its cells aren't checked. If it's also invalid CSV, as with an unclosed quote or a CR outside quotes, that's named too. If the header's columns are wrong, rows are checked only for those two faults.
 - A count of days in the definitions is at most 3,660, and their dates are before the year 9900.
 - The services are told squares, gauges and dates, and never a plot's id or exact location.
 - A request is tried up to three times, for 30 seconds each. A reply that's malformed, over 16 MiB, or leaves out a square or a reading's `mm`, counts as failed, and isn't asked for again. No other source stands in for one whose request failed.

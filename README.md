@@ -48,6 +48,10 @@ A CSV file like [example/plots.csv](example/plots.csv), with the columns `plot`,
 columns are ignored. A file can leave out `use_gauges` only if it has no other columns, or the
 definitions have no `gauges`, so that a misspelled heading can't be taken for permission.
 
+Each plot has to be on one line. A line break (LF or CR) inside any cell or heading refuses the file,
+even in an ignored column, since two lone `"` ditto marks read as one long note that hides the plots
+between them. Quoted commas, doubled quotes, blank lines and CRLF endings are accepted.
+
 ## The lender's definitions
 
 A JSON file for one season, like [example/definitions.json](example/definitions.json). That file's
@@ -106,9 +110,9 @@ Proved of the evidence:
 
 Proved of the report:
 
-- If the plots file is accepted, it gives as many plots as the CSV reader found rows, and no id
-  repeats. Each is in the report once, with the finding from its own evidence, and the list for
-  printing has it once, under its verdict.
+- If the plots file is accepted, it gives as many plots as it has lines, apart from the header and
+  empty lines, and no id repeats. Each is in the report once, with the finding from its own evidence,
+  and the list for printing has it once, under its verdict.
 - A day's cell for days.csv says `dry` or `wet` just when the day was measured and the verdict counts
   it that way. Any other day has no amount or source.
 - Whatever fell on the missing days, if the crop started, each stage's longest dry run is in the

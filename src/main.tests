@@ -217,10 +217,15 @@ test "a service whose address isn't set is refused, and not skipped" {
 test "a plot's id can't add a line to the list, or a formula to a sheet" {
   with_services(() => {
     write_file("plots.csv", "{plots_header}\n\"=a\n  b\",-2.28,37.82,maize,2026-10-10,yes")
-    expect run_command(command).stdout.lines().count(line => line.starts_with("  ")) == 1
+    expect run_command(command) == refusal("in the plots, a cell has a line break, on line 2")
+
+    // A terminal also moves down a line for a vertical tab.
+    write_file("plots.csv", "{plots_header}\n\"=a\u{b}  b\",-2.28,37.82,maize,2026-10-10,yes")
+    printed = run_command(command).stdout.replace("\u{b}", "\n")
+    expect printed.lines().count(line => line.starts_with("  ")) == 1
     expect rows_of("report/plots.csv").size == 2
     for file in ["report/plots.csv", "report/days.csv"] {
-      expect rows_of(file)[1..].all(row => row.starts_with("'=a\n  b|"))
+      expect rows_of(file)[1..].all(row => row.starts_with("'=a\u{b}  b|"))
     }
   })
 }

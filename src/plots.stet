@@ -3,6 +3,7 @@ import csv
 import time { Date }
 import ./definitions { Definitions, Season }
 import ./places { Latitude, Location, Longitude }
+import ./raw_rows { RawRow }
 
 pub data Plot {
   id: Text,
@@ -68,50 +69,76 @@ fn Row.to_plot(self, rules: Definitions) -> Plot {
   }
 }
 
-fn open(text: Str, rules: Definitions) -> csv.Reader {
+fn column_names(text: Str) -> List<Text> {
   var reader = csv.named_reader(text, ',')
   reader.rename_columns(name => name.trim().lower_ascii().replace(" ", "_"))
-  missing = required_columns.filter(name => not reader.names.has(name))
+  reader.names
+}
+
+// Returns a reader for the rows below the header.
+fn open(text: Str, rules: Definitions) -> csv.LineReader {
+  names = column_names(text) catch e { fail Invalid { problems: ["{e}"] } }
+  missing = required_columns.filter(name => not names.has(name))
   if not missing.is_empty() {
     fail Invalid { problems: missing.map(name => "there's no column named {name}") }
   }
 
   // Any other column may be the plots' permissions under a wrong name.
-  has_others = reader.names.any(name => not required_columns.has(name))
-  if rules.gauges is not none and has_others and not reader.names.has("use_gauges") {
+  has_others = names.any(name => not required_columns.has(name))
+  if rules.gauges is not none and has_others and not names.has("use_gauges") {
     fail Invalid { problems: [no_permission_column] }
   }
 
+  // A LineReader can go on after a bad row, but can't rename its columns, so it gets a new header.
+  var header = csv.Writer.for_programs(','), reader = csv.named_line_reader(',')
+  header.write_row(names)
+  reader.max_row_bytes = Size.largest()
+  for line in header.take_text().lines() { _ = reader.add_line(line) }
   reader
 }
 
-fn read_rows(take reader: csv.Reader, rules: Definitions) -> List<Plot> {
-  // Each row that's read gives one plot. Only the last call of `next` finds no row.
+fn decode(edit reader: csv.LineReader, line: Str) -> Row {
+  match reader.add_line(line) {
+    :row =>
+      reader.decode<Row>(csv.RecordOptions { allow_missing: ["use_gauges"], trim_cells: true })
+    :invalid(kind) => fail BadRow { reason: "{kind.message()}" }
+    :need_input => panic("the line is a whole row")
+  }
+}
+
+fn read_rows(take reader: csv.LineReader, rows: [RawRow], rules: Definitions) -> List<Plot> {
+  require not rows.is_empty()
+
+  // Each row but the header gives one plot.
+  claim if succeeds { result.size == rows.size - 1 }
   claim if succeeds {
-    result.size == csv.Reader.next.calls.size - 1 and last csv.Reader.next returned false
+    every raw in rows { not raw.has_line_break() }
   }
 
   claim if succeeds { result.all_distinct(plot => plot.id) }
 
   var plots = List<Plot>(), problems = List<Text>(), lines = Map<Text, Int>()
-  while reader.next() {
-    invariant plots.size + problems.size == csv.Reader.next.calls.size
+  for at, raw in rows {
+    invariant if problems.is_empty() {
+      plots.size == max(at - 1, 0) and every done in rows[..at] { not done.has_line_break() }
+    }
+
     invariant plots.all_distinct(plot => plot.id) and every plot in plots { lines.has(plot.id) }
 
-    {
-      row = reader.decode<Row>(csv.RecordOptions {
-        allow_missing: ["use_gauges"],
-        trim_cells: true,
-      })
+    malformed = raw.problems()
+    problems.extend(malformed)
+    if at == 0 or not malformed.is_empty() { continue }
 
+    {
+      row = decode(edit reader, raw.text)
       if lines.get(row.plot) is some(line) { fail BadRow { reason: "plot: repeats line {line}" } }
 
-      lines[row.plot] = reader.line
+      lines[row.plot] = raw.line
       plots.push(row.to_plot(rules))
     } catch e {
       problems.push(match e {
-        BadRow(bad) => "{bad.reason}, on line {reader.line}"
-        csv.RecordError(bad) => "{bad}"
+        BadRow(bad) => "{bad.reason}, on line {raw.line}"
+        csv.RecordError(bad) => "{csv.RecordError { ..bad, line: raw.line }}"
       })
     }
   }
@@ -129,5 +156,12 @@ pub fn parse(text: Str, rules: Definitions) -> List<Plot> {
     result.size == text.lines().count(line => not line.is_empty()) - 1
   }
 
-  read_rows(open(text, rules), rules) catch csv.ParseError(e) { fail Invalid { problems: ["{e}"] } }
+  rows = raw_rows.split(text.lines())
+  reader = open(text, rules) catch Invalid(header) {
+    // Without the columns, only the malformed rows can be named. The header may be one of them.
+    malformed = rows.flat_map(raw => raw.problems())
+    fail Invalid { problems: header.problems.filter(one => not malformed.has(one)) + malformed }
+  }
+
+  read_rows(reader, rows, rules)
 }

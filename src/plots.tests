@@ -49,9 +49,10 @@ test "a blank permission isn't taken for a yes" {
 }
 
 test "a plot's no is obeyed or refused, whatever its column is called" (
-  heading: Text,
+  drawn: Text?,
   is_first: Bool,
 ) {
+  heading = drawn else "use_gauges"
   quoted = "\"{heading.replace(`"`, `""`)}\""
   row = "a,0,37,maize,2026-10-10"
   text = if is_first { "{quoted},{header}\nno,{row}" } else { "{header},{quoted}\n{row},no" }
