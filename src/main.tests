@@ -387,6 +387,77 @@ test "the rains start just when the amounts as sent have the total" (
   })
 }
 
+// ## One day that decides a verdict
+// The satellite has three dry days on each side of 13 November, and seven make a spell for beans.
+
+const deciding_day = "2026-11-13"
+
+// Each source's readings for that day, such as "preliminary 12, final null".
+shared type OneDayServices { satellite: Text = "", katumani: Text = "final 0" }
+
+fn on_deciding_day(sent: Str) -> List<Text> {
+  sent.split(',').filter_map(one => {
+    (status, mm) = one.trim().cut(' ')
+    some("\{\"date\": \"{deciding_day}\", \"mm\": {try mm}, \"status\": \"{status}\"\}")
+  })
+}
+
+OneDayServices is Peers {
+  fn respond(edit self, request: PeerRequest) -> FakeResponse {
+    [subject, first, last] = request.query.values() else return FakeResponse { status: 400 }
+    if request.peer == "gauges" {
+      own = on_deciding_day(if subject == "katumani" { @katumani } else { "final 0" })
+      return FakeResponse { body: "\{\"readings\": [{own.join(",")}]\}" }
+    }
+
+    others = date(first).through(date(last)).filter(day => day != date(deciding_day))
+    sent = on_deciding_day(@satellite)
+      + others.map(day => reading(day, if day.month == 11 and 10 <= day.day <= 16 { 0 } else { 8 }))
+    FakeResponse { body: "\{\"squares\": \{\"{subject}\": [{sent.join(",")}]\}\}" }
+  }
+}
+
+fn permit_a_farther_gauge() {
+  far = `"far": {"latitude": -1.60, "longitude": 37.24}`
+  write_file("rules.json", definitions_json.replace(`"kitui"`, "{far}, \"kitui\""))
+}
+
+// That day's cells, the plot's line in the list, and its missing, gauge and preliminary days.
+data Decided { day: Text, line: Text, counts: Text }
+
+fn decided(folder: Str = "report") -> Decided {
+  write_file("plots.csv", "{plots_header}\nA,-1.57,37.24,beans,2026-10-05,yes")
+  run = run_command(command.replace("report", folder))
+  expect run.exit_code == 0 and run.stderr.is_empty()
+  plot = cells_of("{folder}/plots.csv")[0]
+  day = cells_of("{folder}/days.csv").filter(row => row[1] == deciding_day)[0]
+  reasons = run.stdout.lines().filter_map(line => line.strip_prefix("  A (beans): "))
+  Decided { day: day[2..6].join("|"), line: "{plot[1]}: {reasons[0]}", counts: plot[8..].join(" ") }
+}
+
+const undecided = Decided {
+  day: "no data|||",
+  line: "uncertain: may have had a dry spell in flowering",
+  counts: "1 0 0",
+}
+
+test "a gauge's 0 doesn't make a day dry if the satellite's readings disagree"
+    with Peers = OneDayServices {} {
+  Peers.satellite =
+    each("final 12, final 13", "preliminary 12, preliminary 13", "final 12, final null")
+  with_services(() => { expect decided() == undecided })
+}
+
+test "a farther gauge doesn't stand in for one whose readings disagree"
+    with Peers = OneDayServices {} {
+  Peers.satellite = "final null"
+  Peers.katumani = "final 12, final 13"
+  with_services(() => {
+    permit_a_farther_gauge()
+    expect decided() == undecided
+  })
+}
+
 // ## Random seasons, against a model
 
 // Like real services, these send only the dates that they're asked for.
