@@ -4,7 +4,7 @@ import ./definitions { Gauges, Season }
 import ./places { Square }
 import ./plots { Plot }
 import ./rain { Mm, only_fills_gaps }
-import ./readings { Answer, History, Status }
+import ./readings { Answer, History, Reading, Status }
 
 pub type Source = satellite(Square) | gauge(NearGauge)
 pub data NearGauge { id: Text, km: F64 }
@@ -154,6 +154,23 @@ fn Fetched.day(self, sources: [Source], date: Date) -> Day {
   }
 
   :no_data
+}
+
+// If the readings that a source sent disagree, only a better source can measure the day.
+pub proof fn nothing_stands_in_for_readings_that_disagree(
+  fetched: Fetched,
+  sources: [Source],
+  position: Size,
+  sent: [Reading],
+  date: Date,
+) {
+  require position < sources.size, readings.disagree(sent, date)
+
+  claim if fetched.history(sources[position], date) is some(history)
+      and identical(history, readings.settle(sent))
+      and fetched.day(sources, date) is :measured(used) {
+    used.source < position
+  }
 }
 
 pub proof fn an_outage_only_hides_days(

@@ -458,6 +458,31 @@ test "a farther gauge doesn't stand in for one whose readings disagree"
   })
 }
 
+test "a final amount settles preliminary ones that disagree" with Peers = OneDayServices {} {
+  var sent: List<Text> = ["preliminary 12", "preliminary 13"]
+  sent.insert(each(0..3), "final 5")
+  Peers.satellite = sent.join(",")
+  with_services(() => {
+    expect decided() == Decided {
+      day: "wet|5.00|satellite {machakos}|final",
+      line: "unaffected: no dry spell in any stage",
+      counts: "0 0 0",
+    }
+  })
+}
+
+test "a gauge fills a day whose final readings all lack an amount" with Peers = OneDayServices {} {
+  Peers.satellite =
+    each("final null", "final null, final -9999", "preliminary 12, preliminary 13, final null")
+  with_services(() => {
+    expect decided() == Decided {
+      day: "dry|0.00|gauge katumani at 1.6 km|final",
+      line: "affected: 7 dry days in a row in flowering",
+      counts: "0 1 0",
+    }
+  })
+}
+
 // ## Random seasons, against a model
 
 // Like real services, these send only the dates that they're asked for.

@@ -114,7 +114,8 @@ pub fn World.seen(self, farm: Farm, day: Int) -> Seen {
     standing = if finals.is_empty() { all } else { finals }
     Sent { mm, status, .. } = standing.first() else continue
     is_final = is_final and status == "final"
-    if mm < 0 or standing.any(one => one.mm != mm) { continue }
+    if standing.all(one => one.mm < 0) { continue }
+    if standing.any(one => one.mm != mm) { break }
     word = if mm < 2 { "dry" } else { "wet" }
     shown = if is_final { "final" } else { "preliminary" }
     return Seen { cells: "{word}|{mm}.00|{name}|{shown}", mm, is_final }

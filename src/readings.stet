@@ -14,6 +14,21 @@ pub type History = Map<Date, Reading>
 // What a source said about the dates that it was asked for. It says nothing of any others.
 pub data Answer { asked: Span, history: History }
 
+// Whether a reading is for this date, and no final one replaces it.
+spec fn counts_for(date: Date, reading: Reading, all: [Reading]) -> Bool {
+  reading.date == date
+    and (reading.status is :final
+      or every other in all { other.date != date or other.status is :preliminary })
+}
+
+pub spec fn disagree(all: [Reading], date: Date) -> Bool {
+  any one in all {
+    any other in all {
+      counts_for(date, one, all) and counts_for(date, other, all) and one.mm != other.mm
+    }
+  }
+}
+
 spec fn stands(kept: Reading, all: [Reading]) -> Bool {
   is_final = any reading in all { reading.date == kept.date and reading.status is :final }
   is_sent = any reading in all { reading.date == kept.date and reading.status == kept.status }
