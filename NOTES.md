@@ -7,7 +7,6 @@
 - **Does a gauge's final reading replace the satellite's preliminary one?** No. Finals replace preliminaries of the same source, and gauges only fill gaps. Likewise, a nearer gauge's preliminary reading comes before a farther one's final.
 - **May a definite verdict rest on preliminary readings?** Yes, so that help can be early. It's marked if it would be uncertain without them.
 - **Should a verdict be marked if it rests on a gauge's final reading for a day that the satellite left out?** It isn't, since a day that's late looks like one that's missing for good. But if the satellite publishes it later, that takes the gauge's place, and can overturn even an unmarked verdict. `gauge_days` in plots.csv shows which plots that could happen to. The alternative is to mark every verdict that needs such a day.
-- **May a gauge fill a day whose satellite readings disagree?** Yes. Two final readings of 12 and 13 mm give no amount, so a gauge's 0 makes the day dry. The alternative is to leave it without data.
 - **Should `use_gauges` always be required?** It's required if the file has other columns and the definitions have gauges. A file with only the five required columns lets every plot use them.
 - **May a plot be uncertain though no rain on its missing days could change its verdict?** Yes, occasionally, when its day 1 is in doubt (see below). The alternative is a slower search over the gaps.
 
@@ -16,7 +15,7 @@
 2. A plot is called affected or unaffected only if no rain on its missing days could change that.
 3. Each measured day of a plot comes from exactly one source.
 4. A final reading replaces a preliminary one, in whichever order they arrive.
-5. A gauge only fills a day that the satellite missed, and only if it's permitted and near the plot.
+5. A gauge only fills a day that the satellite missed, and only if it's permitted and near the plot. It never stands in for a better source whose readings for that day disagree.
 6. Every line that's written for a plot gives exactly one plot on the list, or the file is refused.
 7. A service that's down can make a plot uncertain, but never gives it a different definite verdict.
 8. A reading counts only for its own date, and never for one after `--through`.
@@ -28,6 +27,7 @@
 - If a crop's day 1 is in doubt, every possible day 1 has to give the same definite verdict by itself. That can leave a plot uncertain even though no filling of its gaps would change its verdict, and can make a reported range wider than it need be.
 - Amounts are rounded down to a millionth of a millimetre. The total that starts the rains allows for that, so it's met if it's short by less than a millionth for each day. An amount below 0 or above 2,000 mm is no data.
 - A final reading with no usable amount withdraws the preliminary one.
+- A day whose satellite readings disagree causes no request to a gauge.
 - A plot on the edge of a square belongs to the square to its north or east. Of gauges at the same distance, the first by id is preferred.
 - If a file is accepted without a `use_gauges` column, every plot may use the permitted gauges. A blank cell in it is refused.
 - One bad or repeated row refuses the whole plots file, and each is named. So do two columns with the same name, even ignored ones. An unknown name in the definitions is refused too.

@@ -79,6 +79,11 @@ A reading is `{"date": "2026-12-05", "mm": 4.5, "status": "final"}`, or has the 
 A day with no data is left out, or has an `mm` of null. Squares are 0.05° wide and named for their
 centres. A request has up to 25, its dates are inclusive, and its values are percent-encoded.
 
+A source whose readings for a day disagree hasn't missed that day. When its turn comes, the day is
+`no data`, and no later source fills it. It counts in `missing_days`, and isn't a failed request. That
+goes for preliminary readings too, unless a final one replaces them. An amount beside a null disagrees
+with it, but readings that all lack a usable amount, such as null and -9999, are an ordinary gap.
+
 ## What's proved, and what's only tested
 
 Proved of a verdict:
@@ -95,18 +100,19 @@ Proved of a verdict:
 
 Proved of the evidence:
 
-- Within one source, a final reading replaces preliminary ones in any order, and readings of the
-  same status that disagree give no amount.
+- Within one source, a final reading replaces preliminary ones in any order. If the readings that
+  remain disagree, neither that source nor a later one measures the day. If they all lack an amount,
+  the day is a gap.
 - A plot's sources are its satellite square, and then its gauges, nearest first. Those are all the
   gauges within `max_km` that both the definitions and the plot permit, once each, and no others.
   Working out a square or a distance is only tested.
 - Each day has its own date's amount from one source, the first that has an amount. A source is
-  passed over only if it was asked for that date and had none. The day is preliminary just when that
+  passed over only if it was asked for that date and had a gap. The day is preliminary just when that
   source's reading is, or one that was passed over. A day after `--through` is never measured, and a
   day that isn't measured reaches the verdict as missing.
 - The planned requests cover each plot's season up to `--through`, and ask each of its gauges about
-  every day that the satellite had no amount for. Sending them, and filing each reply under its
-  source and dates, is only tested.
+  every gap in the satellite's readings. Sending them, and filing each reply under its source and
+  dates, is only tested.
 
 Proved of the report:
 

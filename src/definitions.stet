@@ -62,6 +62,16 @@ pub fn Season.date(self, position: Int) -> Date {
   @first.plus_days(position) else panic("a season ends before the calendar does")
 }
 
+pub fn Season.dates(self) -> List<Date> {
+  claim result.size == @terms.days_needed()
+  claim every position, date in result { date == @date_at(position) } by {
+    time.epoch_day_round_trip(date)
+  }
+
+  span = @span()
+  span.first.through(span.last)
+}
+
 pub fn Season.span(self) -> Span {
   claim result.first == @first
   claim epoch_day(result.last) - epoch_day(result.first) + 1 == @terms.days_needed()

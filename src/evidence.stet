@@ -105,10 +105,16 @@ pub data Measurement { source: Size, mm: Mm, status: Status }
 pub type Day = measured(Measurement) | no_data | not_fetched | to_come
 
 // Whether a source was asked for this date, and answered with no amount.
-pub spec fn Fetched.lacks(self, source: Source, date: Date) -> Bool {
+pub fn Fetched.lacks(self, source: Source, date: Date) -> Bool {
   history = @history(source, date) else return false
   reading = history.get(date) else return true
-  reading.mm is none
+  reading.amount is :gap
+}
+
+spec fn Fetched.disputes(self, source: Source, date: Date) -> Bool {
+  @history(source, date) is some(history)
+    and history.get(date) is some(reading)
+    and reading.amount is :disputed
 }
 
 spec fn Fetched.is_preliminary(self, source: Source, date: Date) -> Bool {
@@ -117,14 +123,14 @@ spec fn Fetched.is_preliminary(self, source: Source, date: Date) -> Bool {
     and reading.status is :preliminary
 }
 
-// Takes the first source that has an amount. It doesn't look past one that couldn't be fetched
-// or wasn't asked for this date, which may have an amount that says otherwise.
+// Takes the first source that has an amount. It doesn't look past one whose readings disagree, or
+// one that couldn't be fetched or wasn't asked for this date, which may say otherwise.
 fn Fetched.day(self, sources: [Source], date: Date) -> Day {
   claim if result is :measured(used) {
     used.source < sources.size
       and @history(sources[used.source], date) is some(history)
       and history.get(date) is some(reading)
-      and reading.mm == some(used.mm)
+      and reading.amount == :agreed(used.mm)
       and every better in sources[..used.source] { @lacks(better, date) }
   }
 
@@ -133,7 +139,11 @@ fn Fetched.day(self, sources: [Source], date: Date) -> Day {
       == any at in 0..=used.source { @is_preliminary(sources[at], date) }
   }
 
-  claim (result is :no_data) == every source in sources { @lacks(source, date) }
+  spec is_disputed = any at, source in sources {
+    @disputes(source, date) and every better in sources[..at] { @lacks(better, date) }
+  }
+
+  claim (result is :no_data) == (is_disputed or every source in sources { @lacks(source, date) })
   claim if result is not :measured(_) | :no_data {
     result is :not_fetched and any at, source in sources {
       @history(source, date) is none and every better in sources[..at] { @lacks(better, date) }
@@ -148,8 +158,10 @@ fn Fetched.day(self, sources: [Source], date: Date) -> Day {
     history = @history(source, date) else return :not_fetched
     reading = history.get(date) else continue
     if reading.status is :preliminary { status = :preliminary }
-    if reading.mm is some(mm) {
-      return :measured(Measurement { source: position, mm, status })
+    match reading.amount {
+      :agreed(mm) => return :measured(Measurement { source: position, mm, status })
+      :disputed => return :no_data
+      :gap => {}
     }
   }
 
@@ -270,12 +282,7 @@ pub fn Fetched.evidence(self, plot: Plot, gauges: Gauges?, through: Date) -> Evi
   }
 
   sources = sources_of(plot, gauges)
-  span = plot.season.span()
-  dates = span.first.through(span.last)
-  prove every position, date in dates { date == plot.season.date_at(position) } by {
-    time.epoch_day_round_trip(date)
-  }
-
+  dates = plot.season.dates()
   days = dates.map(date => if date > through { Day.to_come } else { @day(sources, date) })
   Evidence { sources, days }
 }

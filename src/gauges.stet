@@ -4,7 +4,7 @@ import tasks
 import time { Date }
 import web
 import ./definitions { Gauges }
-import ./evidence { Fetched, NearGauge, near_gauges }
+import ./evidence { Fetched, NearGauge, Source, near_gauges }
 import ./plots { Plot }
 import ./readings { Answer }
 import ./services { SentReading }
@@ -19,10 +19,11 @@ fn satellite_gaps(plot: Plot, fetched: Fetched, through: Date) -> Span? {
     }
   }
 
-  days = fetched.evidence(plot, none, through).days
-  first = try days.find_where(day => day is :no_data)
-  last = try days.find_last_where(day => day is :no_data)
-  Span { first: plot.season.date(first), last: plot.season.date(last) }
+  satellite = Source.satellite(plot.location.square())
+  dates = plot.season.dates()
+  first = try dates.first_where(date => date <= through and fetched.lacks(satellite, date))
+  last = try dates.last_where(date => date <= through and fetched.lacks(satellite, date))
+  Span { first, last }
 }
 
 // Returns the dates to ask of each gauge that may fill a gap.

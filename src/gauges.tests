@@ -1,12 +1,17 @@
-import ./readings { Reading }
+import ./readings { Reading, Settled }
 import ./samples { date, example_rules, plots_of }
 
-// Plans through 9 October, for a satellite that missed the given days of that month.
-fn planned(rows: Str, missed: [Int]) -> List<Text> {
+// Plans through 9 October, for a satellite that missed some days of that month, and sent readings
+// that disagree for others.
+fn planned(rows: Str, missed: [Int], disputed: [Int] = []) -> List<Text> {
   plots = plots_of(rows)
   through = date("2026-10-09")
   seen = date("2026-10-01").through(through).filter(day => not missed.has(day.day))
-  sent = seen.map(day => Reading { date: day, status: :final, mm: 0 })
+  var sent = seen.map(day => Reading { date: day, status: :final, mm: 0 })
+  for day in seen {
+    if disputed.has(day.day) { sent.push(Reading { date: day, status: :final, mm: 12 }) }
+  }
+
   asked = Span { first: date("2026-10-01"), last: through }
   answer = Answer { asked, history: readings.settle(sent) }
   squares = Map.of(plots, plot => (plot.location.square(), answer))
@@ -18,6 +23,8 @@ test "a gauge is asked only about gaps that it may fill" {
   near = "a,-1.57,37.24,maize,2026-10-05"
   expect planned("{near},yes", [3, 6]) == ["katumani: 2026-10-03 to 2026-10-06"]
   expect planned("{near},yes", []).is_empty()
+  expect planned("{near},yes", [], disputed: [3]).is_empty()
+  expect planned("{near},yes", [5], disputed: [3, 8]) == ["katumani: 2026-10-05 to 2026-10-05"]
   expect planned("{near},no", [3]).is_empty()
   expect planned("b,2,37,maize,2026-10-05,yes", [3]).is_empty()
 }
@@ -44,7 +51,7 @@ test "a gauge that fails is left out, and the others are kept" {
     answers =
       fetch(services.client("https://gauges.example"), Map.of_pairs([("a", day), ("b", day)]))
     expect answers.keys() == ["b"] and answers.values()[0].asked == day
-    expect answers.values()[0].history.values()
-      == [Reading { date: day.first, status: :preliminary, mm: 7 }]
+    expect answers.values()[0].history
+      == Map.of_pairs([(day.first, Settled { status: :preliminary, amount: :agreed(7) })])
   }
 }

@@ -605,9 +605,13 @@ test "a random season's report agrees with the model" (seed: u64) with Peers = M
 }
 
 test "a verdict that a final reading then overturns was marked" with Peers = ModelServices {} {
+  (amounts, reason) = each(
+    ([-9999, -9999], "the rains failed (on preliminary readings)"),
+    ([12, 13], "may have had a dry spell in flowering"),
+  )
   for day in 0..12 {
     Peers.sent.push(model.Sent { source: "middle", day, status: "final", mm: 0 })
-    for mm in [12, 13] {
+    for mm in amounts {
       Peers.sent.push(model.Sent { source: "0.025:37.025", day, status: "preliminary", mm })
     }
   }
@@ -615,7 +619,7 @@ test "a verdict that a final reading then overturns was marked" with Peers = Mod
   with_services(() => {
     write_file("rules.json", model.definitions_json)
     write_file("plots.csv", "{plots_header}\na,0.01,37.01,maize,{date_of(0)},yes")
-    expect run_command(command).stdout.contains("the rains failed (on preliminary readings)\n")
+    expect run_command(command).stdout.contains("{reason}\n")
 
     for day in 0..12 {
       Peers.sent.push(model.Sent { source: "0.025:37.025", day, status: "final", mm: 13 })

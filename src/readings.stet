@@ -8,8 +8,11 @@ pub type Status = preliminary | final
 // An `mm` of none says that the source has no usable amount for the day.
 pub data Reading { date: Date, status: Status, mm: Mm? }
 
-// The one reading that stands for each date.
-pub type History = Map<Date, Reading>
+// What a day's readings come to. Another source may fill a gap, but not a day that's disputed.
+pub type Amount = agreed(Mm) | gap | disputed
+pub data Settled { status: Status, amount: Amount }
+
+pub type History = Map<Date, Settled>
 
 // What a source said about the dates that it was asked for. It says nothing of any others.
 pub data Answer { asked: Span, history: History }
@@ -29,40 +32,48 @@ pub spec fn disagree(all: [Reading], date: Date) -> Bool {
   }
 }
 
-spec fn stands(kept: Reading, all: [Reading]) -> Bool {
-  is_final = any reading in all { reading.date == kept.date and reading.status is :final }
-  is_sent = any reading in all { reading.date == kept.date and reading.status == kept.status }
-  is_sent and (kept.status is :final) == is_final and every mm: Mm {
-    (kept.mm == some(mm)) == every reading in all {
-      if reading.date == kept.date and reading.status == kept.status { reading.mm == some(mm) }
-    }
+spec fn all_say(all: [Reading], date: Date, status: Status, mm: Mm?) -> Bool {
+  every reading in all {
+    if reading.date == date and reading.status == status { reading.mm == mm }
   }
 }
 
-fn combine(kept: Reading, next: Reading) -> Reading {
+spec fn stands(kept: Settled, date: Date, all: [Reading]) -> Bool {
+  is_final = any reading in all { reading.date == date and reading.status is :final }
+  is_sent = any reading in all { reading.date == date and reading.status == kept.status }
+  is_sent and (kept.status is :final) == is_final and match kept.amount {
+    :agreed(mm) => all_say(all, date, kept.status, mm)
+    :gap => all_say(all, date, kept.status, none)
+    :disputed => every mm: Mm? { not all_say(all, date, kept.status, mm) }
+  }
+}
+
+fn combine(kept: Settled, next: Settled) -> Settled {
   if kept.status != next.status {
     return if next.status is :final { next } else { kept }
   }
 
-  if kept.mm == next.mm { kept } else { Reading { ..kept, mm: none } }
+  if kept.amount == next.amount { kept } else { Settled { ..kept, amount: :disputed } }
 }
 
 pub fn settle(all: [Reading]) -> History {
   claim every reading in all { result.has(reading.date) }
 
-  // A day is final if any of its readings is. It has an amount just when all of its readings with
-  // that status agree on one.
-  claim every date, kept in result { kept.date == date and stands(kept, all) }
+  // A day is final if any of its readings is. Its readings with that status all have one amount, or
+  // all have none, or else it's disputed.
+  claim every date, kept in result { stands(kept, date, all) }
 
   var history = History()
   for at, reading in all {
     invariant every earlier in all[..at] { history.has(earlier.date) }
-    invariant every date, kept in history { kept.date == date and stands(kept, all[..at]) }
+    invariant every date, kept in history { stands(kept, date, all[..at]) }
 
+    amount: Amount = if reading.mm is some(mm) { :agreed(mm) } else { :gap }
+    next = Settled { status: reading.status, amount }
     history[reading.date] = if history.get(reading.date) is some(kept) {
-      combine(kept, reading)
+      combine(kept, next)
     } else {
-      reading
+      next
     }
   }
 

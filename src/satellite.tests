@@ -39,7 +39,7 @@ fn fetched(replies: [(u16, Str)]) -> Map<Square, Answer> {
 test "a request that fails once is made again" {
   body = `{"squares": {"-1.525:37.275": [{"date": "2026-10-01", "mm": 4.5, "status": "final"}]}}`
   answers = fetched([(500, ""), (200, body)])
-  expect answers.values()[0].history.values()[0].mm == 4.5
+  expect answers.values()[0].history.values()[0].amount == :agreed(4.5)
   expect answers.values()[0].asked.text() == "2026-10-01 to 2026-10-05"
 }
 
@@ -61,7 +61,7 @@ test "a reply whose amounts have another name isn't taken for days that the sate
 
 test "an mm of null is a day with no amount" {
   body = `{"squares": {"-1.525:37.275": [{"date": "2026-10-01", "mm": null, "status": "final"}]}}`
-  expect fetched([(200, body)]).values()[0].history.values()[0].mm is none
+  expect fetched([(200, body)]).values()[0].history.values()[0].amount is :gap
 }
 
 test "one request that fails loses only its own squares" {
