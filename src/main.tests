@@ -483,6 +483,33 @@ test "a gauge fills a day whose final readings all lack an amount" with Peers = 
   })
 }
 
+fn marked_from(gauge: Str) -> Decided {
+  Decided {
+    day: "dry|0.00|gauge {gauge}|preliminary",
+    line: "affected: 7 dry days in a row in flowering (on preliminary readings)",
+    counts: "0 1 1",
+  }
+}
+
+test "a verdict that a late satellite reading overturns was marked" with Peers = OneDayServices {} {
+  Peers.satellite = ""
+  with_services(() => {
+    expect decided() == marked_from("katumani at 1.6 km")
+
+    Peers.satellite = "final 5"
+    expect decided("later").line == "unaffected: no dry spell in any stage"
+  })
+}
+
+test "a verdict is marked if a nearer gauge's reading may be late" with Peers = OneDayServices {} {
+  Peers.satellite = "final null"
+  Peers.katumani = ""
+  with_services(() => {
+    permit_a_farther_gauge()
+    expect decided() == marked_from("far at 3.3 km")
+  })
+}
+
 // ## Random seasons, against a model
 
 // Like real services, these send only the dates that they're asked for.
