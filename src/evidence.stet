@@ -123,6 +123,12 @@ spec fn Fetched.is_preliminary(self, source: Source, date: Date) -> Bool {
     and reading.status is :preliminary
 }
 
+spec fn Fetched.is_final(self, source: Source, date: Date) -> Bool {
+  @history(source, date) is some(history)
+    and history.get(date) is some(reading)
+    and reading.status is :final
+}
+
 // Takes the first source that has an amount. It doesn't look past one whose readings disagree, or
 // one that couldn't be fetched or wasn't asked for this date, which may say otherwise.
 fn Fetched.day(self, sources: [Source], date: Date) -> Day {
@@ -225,13 +231,13 @@ proof fn runs_agree_on_a_day_that_both_fetched(
     or one.day(sources, date) == other.day(sources, date)
 }
 
-// Whether a later run got the same readings wherever both got an answer, apart from those that were
-// preliminary, which may have become anything.
+// Whether a later run got the same final readings, wherever both got an answer. A day that had no
+// final reading may have become anything.
 pub spec fn Fetched.is_revised_by(self, later: Fetched) -> Bool {
   every source: Source {
     every date: Date {
       if @history(source, date) is some(ours) and later.history(source, date) is some(theirs) {
-        @is_preliminary(source, date) or ours.get(date) == theirs.get(date)
+        if @is_final(source, date) { ours.get(date) == theirs.get(date) }
       }
     }
   }
@@ -346,10 +352,11 @@ pub proof fn a_revised_run_keeps_the_final_amounts(
   revised: Evidence,
   season: Season,
   through: Date,
+  later_through: Date,
 ) {
   require earlier.is_revised_by(later), identical(first.sources, revised.sources)
-  require first.is_from(earlier, season, through), revised.is_from(later, season, through)
-  require not revised.days.has(:not_fetched)
+  require first.is_from(earlier, season, through), revised.is_from(later, season, later_through)
+  require through <= later_through, not revised.days.has(:not_fetched)
 
   claim only_fills_gaps(first.final_amounts(), revised.amounts())
 

@@ -299,21 +299,22 @@ pub proof fn an_unmarked_verdict_needs_only_final_readings(
   verdicts.filling_gaps_keeps_a_definite_verdict(terms, finals, evidence.amounts())
 }
 
-// Whatever replaces the preliminary readings, a later run that fetches all of a plot's days repeats
-// a definite verdict that wasn't marked.
-pub proof fn final_readings_cannot_overturn_an_unmarked_verdict(
+// Whatever replaces the preliminary readings, and whatever arrives late, a later run that fetches
+// all of a plot's days repeats a definite verdict that wasn't marked.
+pub proof fn later_readings_cannot_overturn_an_unmarked_verdict(
   earlier: Fetched,
   later: Fetched,
   plot: Plot,
   gauges: Gauges?,
   through: Date,
+  later_through: Date,
 ) {
   spec terms = plot.season.terms
 
-  require earlier.is_revised_by(later)
+  require earlier.is_revised_by(later), through <= later_through
 
   claim if earlier.evidence(plot, gauges, through) returns first
-      and later.evidence(plot, gauges, through) returns revised
+      and later.evidence(plot, gauges, later_through) returns revised
       and not revised.days.has(:not_fetched)
       and assess(plot.season, first) returns found {
     found.verdict is :uncertain
@@ -323,9 +324,11 @@ pub proof fn final_readings_cannot_overturn_an_unmarked_verdict(
 
   // Both runs have all of the first one's final amounts, and those alone give its verdict.
   if earlier.evidence(plot, gauges, through) returns first
-      and later.evidence(plot, gauges, through) returns revised
+      and later.evidence(plot, gauges, later_through) returns revised
       and not revised.days.has(:not_fetched) {
-    a_revised_run_keeps_the_final_amounts(earlier, first, later, revised, plot.season, through)
+    a_revised_run_keeps_the_final_amounts(
+      earlier, first, later, revised, plot.season, through, later_through,
+    )
     verdicts.filling_gaps_keeps_a_definite_verdict(terms, first.final_amounts(), first.amounts())
     verdicts.filling_gaps_keeps_a_definite_verdict(terms, first.final_amounts(), revised.amounts())
   }

@@ -112,9 +112,9 @@ pub fn World.seen(self, farm: Farm, day: Int) -> Seen {
     all = @sent.filter(one => one.source == source and one.day == day)
     finals = all.filter(one => one.status == "final")
     standing = if finals.is_empty() { all } else { finals }
-    Sent { mm, status, .. } = standing.first() else continue
-    is_final = is_final and status == "final"
+    is_final = is_final and not finals.is_empty()
     if standing.all(one => one.mm < 0) { continue }
+    mm = standing[0].mm
     if standing.any(one => one.mm != mm) { break }
     word = if mm < 2 { "dry" } else { "wet" }
     shown = if is_final { "final" } else { "preliminary" }

@@ -79,3 +79,22 @@ pub fn settle(all: [Reading]) -> History {
 
   history
 }
+
+spec fn has_the_finals_of(all: [Reading], others: [Reading], date: Date) -> Bool {
+  every reading in others {
+    if reading.date == date and reading.status is :final { all.has(reading) }
+  }
+}
+
+// A final day stays as it is while its final readings do, whatever else the source sends.
+pub proof fn only_final_readings_change_a_final_day(
+  earlier: [Reading],
+  later: [Reading],
+  date: Date,
+) {
+  require has_the_finals_of(later, earlier, date), has_the_finals_of(earlier, later, date)
+
+  claim if settle(earlier).get(date) is some(kept) and kept.status is :final {
+    settle(later).get(date) == some(kept)
+  }
+}
