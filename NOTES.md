@@ -6,7 +6,6 @@
 - **Does a dry run that crosses a stage's edge count?** Only its days inside the stage do. Stages may overlap, so the lender can add one that spans two.
 - **Does a gauge's final reading replace the satellite's preliminary one?** No. Finals replace preliminaries of the same source, and gauges only fill gaps. Likewise, a nearer gauge's preliminary reading comes before a farther one's final.
 - **May a definite verdict rest on preliminary readings?** Yes, so that help can be early. It's marked if it would be uncertain without them.
-- **Should a verdict be marked if it rests on a gauge's final reading for a day that the satellite left out?** It isn't, since a day that's late looks like one that's missing for good. But if the satellite publishes it later, that takes the gauge's place, and can overturn even an unmarked verdict. `gauge_days` in plots.csv shows which plots that could happen to. The alternative is to mark every verdict that needs such a day.
 - **Should `use_gauges` always be required?** It's required if the file has other columns and the definitions have gauges. A file with only the five required columns lets every plot use them.
 - **May a plot be uncertain though no rain on its missing days could change its verdict?** Yes, occasionally, when its day 1 is in doubt (see below). The alternative is a slower search over the gaps.
 
@@ -20,7 +19,7 @@
 7. A service that's down can make a plot uncertain, but never gives it a different definite verdict.
 8. A reading counts only for its own date, and never for one after `--through`.
 9. If the crop started, a stage's reported range has its true longest dry run, whatever fell on the missing days.
-10. A definite verdict that needs a preliminary reading is marked, so final readings that replace preliminary ones never overturn an unmarked one.
+10. A definite verdict that needs a preliminary day is marked. So long as the final readings that a source has given for a day stay just as they are, no late or revised reading overturns an unmarked verdict.
 
 ## Other rules
 - Days after `--through` are treated as missing. So a plot can be affected in mid-season, but is unaffected only once the days to come can't make a dry spell. `--through` can't be after yesterday in Kenya.

@@ -31,8 +31,12 @@ It prints:
 - **plots.csv:** each plot's verdict and reason, when its rains started, and each stage's longest dry
   run. Where days are missing, those are ranges, such as `flowering 3 to 12`.
 - **days.csv:** each of a plot's days, as `dry`, `wet`, `no data` or `not fetched`, with its
-  millimetres, its one source, whether it's final, and the crop's stage. A gauge's day is
-  preliminary while the satellite or a nearer gauge has only a preliminary reading with no amount.
+  millimetres, its one source, whether it's final, and the crop's stage.
+
+A gauge's day is `final` only if its own reading is, and the satellite and every nearer gauge sent a
+final reading with no usable amount. Otherwise it's `preliminary`, and a verdict that needs it is marked
+"(on preliminary readings)". If a service never sends that day, the mark stays for good. A final null
+clears it.
 
 | Exit code | Meaning |
 |-|-|
@@ -107,9 +111,9 @@ Proved of the evidence:
   gauges within `max_km` that both the definitions and the plot permit, once each, and no others.
   Working out a square or a distance is only tested.
 - Each day has its own date's amount from one source, the first that has an amount. A source is
-  passed over only if it was asked for that date and had a gap. The day is preliminary just when that
-  source's reading is, or one that was passed over. A day after `--through` is never measured, and a
-  day that isn't measured reaches the verdict as missing.
+  passed over only if it was asked for that date and had a gap. The day is final just when that
+  source, and each that was passed over, sent a final reading. A day after `--through` is never
+  measured, and a day that isn't measured reaches the verdict as missing.
 - The planned requests cover each plot's season up to `--through`, and ask each of its gauges about
   every gap in the satellite's readings. Sending them, and filing each reply under its source and
   dates, is only tested.
@@ -125,9 +129,9 @@ Proved of the report:
   range that's found for it. Putting that range into words is only tested.
 - A definite verdict is marked as resting on preliminary readings just when it would be uncertain
   without its preliminary days. An unmarked one is right even if they're all wrong. Whatever replaces
-  the preliminary readings, a run with the same `--through` that fetches all of the plot's days
-  repeats it. That supposes that no final reading changes, and that no source publishes a day that it
-  had left out. Printing the mark is only tested.
+  the preliminary readings, and whatever arrives late, a run with the same or a later `--through`
+  repeats it if it fetches all of the plot's days. That supposes that the final readings that a source
+  has given for a day stay just as they are. Printing the mark is only tested.
 
 Apart from working out a verdict, it isn't proved that nothing crashes, and these say nothing of a
 run that does. The limits on inputs, such as that a stage's days are in order, are checked as they're

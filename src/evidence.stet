@@ -4,7 +4,7 @@ import ./definitions { Gauges, Season }
 import ./places { Square }
 import ./plots { Plot }
 import ./rain { Mm, only_fills_gaps }
-import ./readings { Answer, History, Reading, Status }
+import ./readings { Answer, History, Reading, Settled, Status }
 
 pub type Source = satellite(Square) | gauge(NearGauge)
 pub data NearGauge { id: Text, km: F64 }
@@ -98,8 +98,8 @@ fn Fetched.history(self, source: Source, date: Date) -> read History? {
   if answer.asked.has(date) { answer.history } else { none }
 }
 
-// `source` is a position in the plot's list of sources. The day is preliminary if that source's
-// reading is, or a better source's, since the final one may then have an amount.
+// `source` is a position in the plot's list of sources. The day is final only if that source and
+// every better one sent a final reading, since any of them may yet send an amount otherwise.
 pub data Measurement { source: Size, mm: Mm, status: Status }
 
 pub type Day = measured(Measurement) | no_data | not_fetched | to_come
@@ -117,17 +117,14 @@ spec fn Fetched.disputes(self, source: Source, date: Date) -> Bool {
     and reading.amount is :disputed
 }
 
-spec fn Fetched.is_preliminary(self, source: Source, date: Date) -> Bool {
-  @history(source, date) is some(history)
-    and history.get(date) is some(reading)
-    and reading.status is :preliminary
-}
-
 spec fn Fetched.is_final(self, source: Source, date: Date) -> Bool {
   @history(source, date) is some(history)
     and history.get(date) is some(reading)
     and reading.status is :final
 }
+
+// A day that a source left out may only be late.
+const not_sent_yet = Settled { status: :preliminary, amount: :gap }
 
 // Takes the first source that has an amount. It doesn't look past one whose readings disagree, or
 // one that couldn't be fetched or wasn't asked for this date, which may say otherwise.
@@ -141,8 +138,7 @@ fn Fetched.day(self, sources: [Source], date: Date) -> Day {
   }
 
   claim if result is :measured(used) {
-    (used.status is :preliminary)
-      == any at in 0..=used.source { @is_preliminary(sources[at], date) }
+    (used.status is :final) == every at in 0..=used.source { @is_final(sources[at], date) }
   }
 
   spec is_disputed = any at, source in sources {
@@ -158,11 +154,10 @@ fn Fetched.day(self, sources: [Source], date: Date) -> Day {
 
   var status = Status.final
   for position, source in sources {
-    invariant (status is :preliminary)
-      == any at in 0..position { @is_preliminary(sources[at], date) }
+    invariant (status is :final) == every at in 0..position { @is_final(sources[at], date) }
 
     history = @history(source, date) else return :not_fetched
-    reading = history.get(date) else continue
+    reading = history.get(date) else not_sent_yet
     if reading.status is :preliminary { status = :preliminary }
     match reading.amount {
       :agreed(mm) => return :measured(Measurement { source: position, mm, status })
