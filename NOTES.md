@@ -6,8 +6,6 @@
 - **Does a dry run that crosses a stage's edge count?** Only its days inside the stage do. Stages may overlap, so the lender can add one that spans two.
 - **Does a gauge's final reading replace the satellite's preliminary one?** No. Finals replace preliminaries of the same source, and gauges only fill gaps. Likewise, a nearer gauge's preliminary reading comes before a farther one's final.
 - **May a definite verdict rest on preliminary readings?** Yes, so that help can be early. It's marked if it would be uncertain without them.
-- **Should `use_gauges` always be required?** It's required if the file has other columns and the definitions have gauges. A file with only the five required columns lets every plot use them.
-- **May a plot be uncertain though no rain on its missing days could change its verdict?** Yes, occasionally, when its day 1 is in doubt (see below). The alternative is a slower search over the gaps.
 
 ## Rules that must always hold
 1. A day without data is never counted as dry or as wet.
@@ -23,15 +21,15 @@
 
 ## Other rules
 - Days after `--through` are treated as missing. So a plot can be affected in mid-season, but is unaffected only once the days to come can't make a dry spell. `--through` can't be after yesterday in Kenya.
-- If a crop's day 1 is in doubt, every possible day 1 has to give the same definite verdict by itself. That can leave a plot uncertain even though no filling of its gaps would change its verdict, and can make a reported range wider than it need be.
+- If a crop's day 1 is in doubt, every possible day 1 has to give the same definite verdict by itself. That can leave a plot uncertain even though no filling of its gaps would change its verdict, and can make a reported range wider than it need be. The owner wants that caution, and no slower search.
 - Amounts are rounded down to a millionth of a millimetre. The total that starts the rains allows for that, so it's met if it's short by less than a millionth for each day. An amount below 0 or above 2,000 mm is no data.
 - A final reading with no usable amount withdraws the preliminary one.
 - A day whose satellite readings disagree causes no request to a gauge.
 - A plot on the edge of a square belongs to the square to its north or east. Of gauges at the same distance, the first by id is preferred.
-- If a file is accepted without a `use_gauges` column, every plot may use the permitted gauges. A blank cell in it is refused.
+- The `use_gauges` column is required just when the file has other columns beyond the five, and the definitions have gauges. If a file is accepted without it, every plot may use the permitted gauges. A blank cell in that column is refused.
 - One bad or repeated row refuses the whole plots file, and each is named. So do two columns with the same name, even ignored ones. An unknown name in the definitions is refused too.
 - A row with a line break is named as `a cell has a line break, on line N`, where N is its first line, and its cells aren't checked. If it's also invalid CSV, as with an unclosed quote or a CR outside quotes, that's named too. If the header's columns are wrong, rows are checked only for those two faults.
-- A count of days in the definitions is at most 3,660, and their dates are before the year 9900.
+- A count of days in the definitions is at most 3,660, and their dates are before the year 9900. Those of `planting` and `start_between` must all be within 365 days.
 - The services are told squares, gauges and dates, and never a plot's id or exact location.
 - A request is tried up to three times, for 30 seconds each. A reply that's malformed, over 16 MiB, or leaves out a square or a reading's `mm`, counts as failed, and isn't asked for again. No other source stands in for one whose request failed.
 - A reply counts only for the dates that were asked for. To that source, any other date is `not fetched`.

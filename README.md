@@ -31,7 +31,9 @@ It prints:
 - **plots.csv:** each plot's verdict and reason, when its rains started, and each stage's longest dry
   run. Where days are missing, those are ranges, such as `flowering 3 to 12`.
 - **days.csv:** each of a plot's days, as `dry`, `wet`, `no data` or `not fetched`, with its
-  millimetres, its one source, whether it's final, and the crop's stage.
+  millimetres, its one source, whether it's final, and the crop's stage. It's always one file, so it
+  outgrows a spreadsheet's 1,048,576 rows at about 11,000 plots with 92 days each, as in the example,
+  and sooner in a longer season.
 
 A gauge's day is `final` only if its own reading is, and the satellite and every nearer gauge sent a
 final reading with no usable amount. Otherwise it's `preliminary`, and a verdict that needs it is marked
