@@ -265,6 +265,8 @@ pub proof fn each_range_has_the_true_dry_run(
         stage.window(crop_start),
         terms.rains.wet_mm,
       )
+
+      // Likewise, the driest extreme gives the upper bound.
       dry_runs.less_rain_never_shortens_the_longest(
         rain.driest,
         truth,

@@ -100,6 +100,7 @@ pub proof fn the_true_start_is_possible(rule: Rule, rain: Extremes, truth: [Mm],
   prove every day in rule.search.first..rule.search.end {
     if rule.is_met(rain.driest, day) { rule.is_met(truth, day) }
   } by {
+    // The truth has at least as much rain.
     more_rain_still_meets(rule, rain.driest, truth, day)
   }
 

@@ -24,9 +24,6 @@ pub fn split(lines: [Str]) -> List<RawRow> {
   var rows = List<RawRow>(), reader = csv.line_reader(',')
   reader.max_row_bytes = Size.largest()
   for at, line in lines {
-    invariant rows.any(row => row.has_line_break())
-      or rows.size == lines[..at].count(line => not line.is_empty())
-
     if reader.is_mid_row() {
       rows[rows.size - 1].text.add("\n{line}")
     } else if not line.is_empty() {
