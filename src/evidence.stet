@@ -98,6 +98,12 @@ fn Fetched.history(self, source: Source, date: Date) -> read History? {
   if answer.asked.has(date) { answer.history } else { none }
 }
 
+// Returns what a source said of a date that it was asked for. A day that it left out may be late.
+pub fn Fetched.settled(self, source: Source, date: Date) -> Settled? {
+  history = try @history(source, date)
+  history.get(date) else Settled { status: :preliminary, amount: :gap }
+}
+
 // `source` is a position in the plot's list of sources. The day is final only if that source and
 // every better one sent a final reading, since any of them may yet send an amount otherwise.
 pub data Measurement { source: Size, mm: Mm, status: Status }
@@ -105,7 +111,7 @@ pub data Measurement { source: Size, mm: Mm, status: Status }
 pub type Day = measured(Measurement) | no_data | not_fetched | to_come
 
 // Whether a source was asked for this date, and answered with no amount.
-pub fn Fetched.lacks(self, source: Source, date: Date) -> Bool {
+pub spec fn Fetched.lacks(self, source: Source, date: Date) -> Bool {
   history = @history(source, date) else return false
   reading = history.get(date) else return true
   reading.amount is :gap
@@ -122,9 +128,6 @@ spec fn Fetched.is_final(self, source: Source, date: Date) -> Bool {
     and history.get(date) is some(reading)
     and reading.status is :final
 }
-
-// A day that a source left out may only be late.
-const not_sent_yet = Settled { status: :preliminary, amount: :gap }
 
 // Takes the first source that has an amount. It doesn't look past one whose readings disagree, or
 // one that couldn't be fetched or wasn't asked for this date, which may say otherwise.
@@ -156,8 +159,7 @@ fn Fetched.day(self, sources: [Source], date: Date) -> Day {
   for position, source in sources {
     invariant (status is :final) == every at in 0..position { @is_final(sources[at], date) }
 
-    history = @history(source, date) else return :not_fetched
-    reading = history.get(date) else not_sent_yet
+    reading = @settled(source, date) else return :not_fetched
     if reading.status is :preliminary { status = :preliminary }
     match reading.amount {
       :agreed(mm) => return :measured(Measurement { source: position, mm, status })

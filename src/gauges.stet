@@ -20,10 +20,11 @@ fn satellite_gaps(plot: Plot, fetched: Fetched, through: Date) -> Span? {
   }
 
   satellite = Source.satellite(plot.location.square())
-  dates = plot.season.dates()
-  first = try dates.first_where(date => date <= through and fetched.lacks(satellite, date))
-  last = try dates.last_where(date => date <= through and fetched.lacks(satellite, date))
-  Span { first, last }
+  missed = plot.season.dates().filter(date => {
+    date <= through and fetched.settled(satellite, date) is some(reading) and reading.amount is :gap
+  })
+
+  Span { first: try missed.first(), last: try missed.last() }
 }
 
 // Returns the dates to ask of each gauge that may fill a gap.
