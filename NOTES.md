@@ -1,11 +1,7 @@
 # Notes
 
 ## Open questions
-- **Which services?** SPEC.md names none, so README.md defines two small APIs with no sign-in. A real provider will need an adapter, or a change to src/satellite.stet and src/gauges.stet.
-- **Do stages count from planting or from the rains?** The lender chooses for each crop. Counted from the rains, failed rains make a plot affected, but seed that sprouted in a false start and died isn't noticed. Counted from planting, the start of the rains is reported and doesn't decide the verdict.
-- **Does a dry run that crosses a stage's edge count?** Only its days inside the stage do. Stages may overlap, so the lender can add one that spans two.
-- **Does a gauge's final reading replace the satellite's preliminary one?** No. Finals replace preliminaries of the same source, and gauges only fill gaps. Likewise, a nearer gauge's preliminary reading comes before a farther one's final.
-- **May a definite verdict rest on preliminary readings?** Yes, so that help can be early. It's marked if it would be uncertain without them.
+None.
 
 ## Rules that must always hold
 1. A day without data is never counted as dry or as wet.
@@ -18,8 +14,16 @@
 8. A reading counts only for its own date, and never for one after `--through`.
 9. If the crop started, a stage's reported range has its true longest dry run, whatever fell on the missing days.
 10. A definite verdict that needs a preliminary day is marked. So long as the final readings that a source has given for a day stay just as they are, no late or revised reading overturns an unmarked verdict.
+11. If no rain falls and earlier readings stay as they are, a plot becomes affected on exactly its warning's due date.
+12. Whatever falls, and whatever fell on its missing days, a plot that isn't already affected completes no dry spell in the window of `--warn` before its possible date, or at all if it has none. That supposes that its measured days stand.
+13. Asking for warnings changes no verdict, evidence, request or exit code.
 
 ## Other rules
+- The services are the two small APIs that README.md defines, with no sign-in. A real provider needs an adapter, or a change to src/satellite.stet and src/gauges.stet.
+- The lender chooses whether each crop's stages count from planting or from the rains. Counted from the rains, failed rains make a plot affected, but seed that sprouted in a false start and died isn't noticed. Counted from planting, the start of the rains is reported and doesn't decide the verdict.
+- Of a dry run that crosses a stage's edge, only the days inside the stage count. Stages may overlap, so the lender can add one that spans two.
+- A final reading replaces only its own source's preliminary ones, and gauges only fill gaps. So the satellite's preliminary reading comes before a gauge's final one, and a nearer gauge's before a farther one's.
+- A definite verdict may rest on preliminary readings, so that help can be early. It's marked if it would be uncertain without them.
 - Days after `--through` are treated as missing. So a plot can be affected in mid-season, but is unaffected only once the days to come can't make a dry spell. `--through` can't be after yesterday in Kenya.
 - If a crop's day 1 is in doubt, every possible day 1 has to give the same definite verdict by itself. That can leave a plot uncertain even though no filling of its gaps would change its verdict, and can make a reported range wider than it need be. The owner wants that caution, and no slower search.
 - Amounts are rounded down to a millionth of a millimetre. The total that starts the rains allows for that, so it's met if it's short by less than a millionth for each day. An amount below 0 or above 2,000 mm is no data.
@@ -35,6 +39,10 @@
 - A reply counts only for the dates that were asked for. To that source, any other date is `not fetched`.
 - Nothing is kept between runs, so each one sees the latest final readings.
 - Plots are listed as affected, uncertain and then unaffected, and otherwise in the order of the file.
+- Only an uncertain plot gets a warning, and it stays in the uncertain section. It needs a due date or a possible date in the window, which is the 1 to 30 days after `--through`.
+- A due date is the first day through which a run would call the plot affected, if each day of the window until then had a final 0 mm. Earlier days that are missing or weren't fetched stay missing. The warning has that run's reason and mark.
+- A possible date is the window's first day that, for some possible day 1, ends `dry_spell_days` days inside one stage, none of them measured wet. A preliminary reading counts as measured. The warning names every such stage, and the date has no mark.
+- Warnings are listed by their earlier date. On the same date, those due on it come first, and otherwise the file's order holds.
 - A plot's evidence begins at its planting or the earliest start of the rains, whichever is first. It ends on the last day that could matter, or at `--through` if that's sooner.
 - In the sheets, an id that a spreadsheet would change or run, such as `007` or `=a`, has a `'` before it.
 - A run that's killed while it saves leaves the folder `.partial-tree-of-NAME` beside `--out`, until the next run with that name.
