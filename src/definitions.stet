@@ -79,6 +79,15 @@ pub fn Season.span(self) -> Span {
   Span { first: @first, last: @date(@terms.days_needed() - 1) }
 }
 
+// Returns the positions of the dates that are in both the season and `span`.
+pub fn Season.window(self, span: Span) -> Window {
+  size = @terms.days_needed()
+  Window {
+    first: time.days_between(@first, span.first).clamp(0, size),
+    end: (time.days_between(@first, span.last) + 1).clamp(0, size),
+  }
+}
+
 pub fn Definitions.season(self, crop: Crop, planted: Date) -> Season {
   // Each position in the terms stands for the date that the lender gave.
   spec origin = epoch_day(result.first)

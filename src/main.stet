@@ -1,4 +1,4 @@
-// rainfall PLOTS --definitions FILE --out FOLDER [--through DATE]
+// rainfall PLOTS --definitions FILE --out FOLDER [--through DATE] [--warn DAYS]
 //
 // Tells a farm lender which plots certainly had a dry spell, and which remain uncertain.
 // SATELLITE_URL and GAUGE_URL say where the readings come from.
@@ -13,7 +13,7 @@ import ./definitions { Definitions }
 import ./evidence { Fetched }
 import ./gauges
 import ./plots { Plot }
-import ./report { Report }
+import ./report { Report, WarnDays, Warnings }
 import ./satellite
 import ./services
 import ./sheets
@@ -25,10 +25,11 @@ data Options {
   definitions: cli.File,  // the lender's definitions, as JSON
   out: cli.File,          // a new folder, for the list and the daily evidence
   through: Date?,         // the last day to count (default: yesterday in Kenya)
+  warn: WarnDays?,        // also warn of dry spells in the days after that
 }
 
 Options is cli.Cli {
-  plots as "PLOTS", out as "--out FOLDER", through as "--through DATE"
+  plots as "PLOTS", out as "--out FOLDER", through as "--through DATE", warn as "--warn DAYS"
 }
 
 table Exit    | code: u8 {
@@ -105,19 +106,19 @@ fn check_is_new(out: cli.File) {
   }
 }
 
-fn publish(found: Report, out: cli.File) {
+fn publish(found: Report, warned: Warnings?, out: cli.File) {
   sheets.save(found, out.path()) catch e {
     fail Failure { exit: :not_written, messages: ["can't save the report: {e.operator_message()}"] }
   }
 
-  io.write_stdout(found.summary()) catch e {
+  io.write_stdout(found.summary(warned)) catch e {
     fail Failure { exit: :not_written, messages: ["the report is saved, but wasn't printed: {e}"] }
   }
 }
 
 fn run(options: Options) {
   // The report that's published has exactly the plots that were read.
-  claim before publish(found, _) {
+  claim before publish(found, _, _) {
     last plots.parse returned all and is_permutation(found.entries.map(entry => entry.plot), all)
   }
 
@@ -136,7 +137,7 @@ fn run(options: Options) {
 
   fetched = clients.fetch(all, rules, through)
   found = Report(all, fetched, rules.gauges, through)
-  publish(found, options.out)
+  publish(found, options.warn.map(days => found.warnings(days)), options.out)
 
   cut_off = found.count_not_fetched()
   if cut_off > 0 {
@@ -146,8 +147,14 @@ fn run(options: Options) {
   }
 }
 
+// std/cli wouldn't give the range for a number that's too large for an Int.
+fn reworded(take e: cli.Error) -> cli.Error {
+  if e.reason is not :invalid | :bad_number or "{e.name}" != "--warn" { return e }
+  cli.invalid("rainfall", "--warn must be a whole number from 1 to 30")
+}
+
 fn main() -> u8 {
-  options = cli.read<Options>("rainfall") catch e { return cli.report(e) }
+  options = cli.read<Options>("rainfall") catch e { return cli.report(reworded(e)) }
   run(options) catch failure {
     for message in failure.messages { Log.line("rainfall: {system.unquoted_line(message)}") }
     return failure.exit.code

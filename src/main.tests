@@ -510,6 +510,140 @@ test "a verdict is marked if a nearer gauge's reading may be late" with Peers = 
   })
 }
 
+// ## Warnings
+// Plot A is planted on 5 October, so as beans it flowers from 3 to 23 November.
+
+// The satellite has 0 mm from `dry.0` to `dry.1`, and otherwise 8, but sends `odd_readings` for
+// 11 November if they're set. The gauges have 0 for that day.
+shared type DryServices { dry: (Text, Text) = ("11-10", "11-13"), odd_readings: List<Text>? = none }
+
+const odd_day = "2026-11-11"
+
+DryServices is Peers {
+  fn respond(edit self, request: PeerRequest) -> FakeResponse {
+    [subject, first, last] = request.query.values() else return FakeResponse { status: 400 }
+    if request.peer == "gauges" {
+      return FakeResponse { body: "\{\"readings\": [{reading(date(odd_day), 0)}]\}" }
+    }
+
+    var sent = List<Text>()
+    for day in date(first).through(date(last)) {
+      if day == date(odd_day) and @odd_readings is some(own) {
+        sent.extend(own)
+      } else {
+        is_dry = date("2026-{@dry.0}") <= day <= date("2026-{@dry.1}")
+        sent.push(reading(day, if is_dry { 0 } else { 8 }))
+      }
+    }
+
+    FakeResponse { body: "\{\"squares\": \{\"{subject}\": [{sent.join(",")}]\}\}" }
+  }
+}
+
+const beans_a = "A,-1.57,37.24,beans,2026-10-05,no"
+const beans_b = "B,-1.57,37.24,beans,2026-10-13,no"
+const maize_a = "A,-1.57,37.24,maize,2026-10-05,no"
+const seven_dry = "at least 7 dry days in a row in flowering"
+
+fn run_warning(rows: Str, through: Str, days: Int) -> CommandResult {
+  write_file("plots.csv", "{plots_header}\n{rows}")
+  run_command("{command.replace("12-31", through)} --warn {days}")
+}
+
+// Runs one plot that's warned of, and checks its line.
+fn expect_warning(plot: Str, through: Str, days: Int, line: Str, exit_code: Int = 0) {
+  run = run_warning(plot, through, days)
+  last = date("2026-{through}").plus_days(days) else panic("the day is in the calendar")
+  expect run.exit_code == exit_code
+  expect run.stdout.contains("0 affected\n\n1 warning through {last}\n  {line}\n\n1 uncertain\n")
+}
+
+test "--warn takes only a whole number from 1 to 30" {
+  value = each("0", "31", "-1", "99999999999999999999", "2.5", "soon")
+  with_services(() => {
+    expect run_command("{command} --warn {value}")
+      == refusal("--warn must be a whole number from 1 to 30 (see --help)")
+    expect Peers.asked.is_empty()
+  })
+}
+
+test "--warn accepts 1 and 30" {
+  scenarios.run(
+    main,
+    autostart: false,
+    files: [("plots.csv", example_plots), ("rules.json", definitions_json)],
+    () => {
+      expect run_command("{command} --warn {each(1, 30)}") == refusal("SATELLITE_URL isn't set")
+    },
+  )
+}
+
+test "warnings are listed by date, before the uncertain plots" with Peers = DryServices {} {
+  printed = """
+    Rainfall through 2026-11-13
+
+    0 affected
+
+    2 warnings through 2026-11-17
+      A (beans): affected on 2026-11-16 if no rain falls: {seven_dry}
+      B (beans): affected on 2026-11-17 if no rain falls: {seven_dry}
+
+    2 uncertain
+      B (beans): no dry spell so far, but too early to say
+      A (beans): no dry spell so far, but too early to say
+
+    0 unaffected
+
+    """
+  with_services(() => {
+    expect run_warning("{beans_b}\n{beans_a}", "11-13", 4) == CommandResult { stdout: printed }
+  })
+}
+
+test "a date after the window gives no warning" with Peers = DryServices {} {
+  with_services(() => {
+    run = run_warning("{beans_b}\n{beans_a}", "11-13", 2)
+    expect run.exit_code == 0
+    expect run.stdout.contains("0 affected\n\n0 warnings through 2026-11-15\n\n2 uncertain\n")
+  })
+}
+
+test "a warning is marked if the verdict would be" with Peers = DryServices {} {
+  Peers.odd_readings = []
+  with_services(
+    () => expect_warning(
+      beans_a.replace("no", "yes"),
+      "11-13",
+      3,
+      "A (beans): affected on 2026-11-16 if no rain falls: {seven_dry} (on preliminary readings)",
+    )
+  )
+}
+
+test "dry days before a stage don't bring a warning's date forward" with Peers = DryServices {} {
+  Peers.dry = ("10-25", "11-04")
+  with_services(
+    () => expect_warning(
+      beans_a,
+      "11-04",
+      5,
+      "A (beans): affected on 2026-11-09 if no rain falls: {seven_dry}",
+    )
+  )
+}
+
+test "rains that are about to fail get a warning" with Peers = DryServices {} {
+  Peers.dry = ("10-01", "11-17")
+  with_services(
+    () => expect_warning(
+      maize_a,
+      "11-17",
+      3,
+      "A (maize): affected on 2026-11-20 if no rain falls: the rains failed",
+    )
+  )
+}
+
 // ## Random seasons, against a model
 
 // Like real services, these send only the dates that they're asked for.

@@ -5,7 +5,9 @@ import ./definitions { Gauges }
 import ./evidence { Evidence, Fetched }
 import ./findings { Finding }
 import ./plots { Plot }
+import ./spans
 import ./verdicts { Verdict }
+import ./warnings { Warning }
 
 pub data Entry { plot: Plot, finding: Finding }
 
@@ -53,10 +55,42 @@ pub fn Report.evidence(self, plot: Plot) -> Evidence {
   @fetched.evidence(plot, @gauges, @through)
 }
 
+pub type WarnDays = Int where 1 <= it <= 30
+
+// The warnings for the days up to `through`, most urgent first.
+pub data Warnings { through: Date, listed: List<Warning> }
+
+pub fn Report.warnings(self, days: WarnDays) -> Warnings {
+  ahead = spans.after(@through, days)
+  var listed = @entries.filter_map(entry => {
+    warnings.warning(entry.plot, entry.finding.verdict, @evidence(entry.plot), ahead)
+  })
+
+  listed.sort_by(warning => warning.due.date)
+  Warnings { through: ahead.last, listed }
+}
+
+fn plot_line(id: Str, crop: Str, words: Str, rests_on_preliminary: Bool) -> Text {
+  caveat = if rests_on_preliminary { " (on preliminary readings)" } else { "" }
+  "  {printf.replace_control_chars("{id} ({crop}): {words}{caveat}")}\n"
+}
+
 fn Entry.line(self) -> Text {
-  caveat = if @finding.rests_on_preliminary { " (on preliminary readings)" } else { "" }
-  words = printf.replace_control_chars("{@plot.id} ({@plot.crop}): {@finding.reason}{caveat}")
-  "  {words}\n"
+  plot_line(@plot.id, @plot.crop, @finding.reason, @finding.rests_on_preliminary)
+}
+
+fn warning_line(warning: Warning) -> Text {
+  Warning { id, crop, due } = warning
+  words = "affected on {due.date} if no rain falls: {due.reason}"
+  plot_line(id, crop, words, due.rests_on_preliminary)
+}
+
+fn warnings_section(warned: Warnings?) -> Text {
+  Warnings { through, listed } = warned else return ""
+  noun = if listed.size == 1 { "warning" } else { "warnings" }
+  var text = "\n{listed.size} {noun} through {through}\n"
+  for warning in listed { text.add(warning_line(warning)) }
+  text
 }
 
 fn Report.section(self, verdict: Verdict) -> Text {
@@ -73,12 +107,15 @@ fn Report.section(self, verdict: Verdict) -> Text {
   text
 }
 
-pub fn Report.summary(self) -> Text {
+pub fn Report.summary(self, warned: Warnings?) -> Text {
   claim result
-    == "Rainfall through {@through}\n{@section(:affected)}{@section(:uncertain)}{@section(:unaffected)}"
+    == "Rainfall through {@through}\n{@section(:affected)}{warnings_section(warned)}{@section(:uncertain)}{@section(:unaffected)}"
 
   var text = "Rainfall through {@through}\n"
-  for verdict in Verdict.all { text.add(@section(verdict)) }
+  text.add(@section(:affected))
+  text.add(warnings_section(warned))
+  text.add(@section(:uncertain))
+  text.add(@section(:unaffected))
   text
 }
 

@@ -7,6 +7,14 @@ pub data Span { first: Date, last: Date } where first <= last, "first is after l
 
 pub Span is Json
 
+// Returns the `count` days that follow `date`.
+pub fn after(date: Date, count: Size) -> Span {
+  require count > 0
+
+  last = date.plus_days(count) else panic("the days end before the calendar does")
+  Span { first: date.plus_days(1) else panic("the first day isn't after the last"), last }
+}
+
 pub fn Span.has(self, date: Date) -> Bool {
   claim result == (epoch_day(@first) <= epoch_day(date) <= epoch_day(@last))
 
