@@ -36,6 +36,14 @@ pub fn longest(rain: [Mm], window: Window, wet_mm: Mm) -> Size {
   best
 }
 
+// Returns the length of the dry run that ends just before `end`.
+pub fn ending_before(rain: [Mm], end: Size, wet_mm: Mm) -> Size {
+  require end <= rain.size
+
+  last_wet = rain[..end].find_last_where(mm => mm >= wet_mm) else return end
+  end - last_wet - 1
+}
+
 pub proof fn less_rain_keeps_a_dry_run(
   drier: [Mm],
   wetter: [Mm],

@@ -644,6 +644,59 @@ test "rains that are about to fail get a warning" with Peers = DryServices {} {
   )
 }
 
+const final_null: List<Text> = [`{"date": "2026-11-11", "mm": null, "status": "final"}`]
+
+test "a gap can hide a dry spell that ends before the due date" with Peers = DryServices {} {
+  Peers.odd_readings = final_null
+  possible = "A (beans): may complete a dry spell in flowering on 2026-11-16"
+  (days, line) =
+    each((3, possible), (5, "{possible}; affected on 2026-11-18 if no rain falls: {seven_dry}"))
+  with_services(() => expect_warning(beans_a, "11-13", days, line))
+}
+
+test "nothing is due if the dry days would make a false start" with Peers = DryServices {} {
+  Peers.dry = ("10-11", "10-17")
+  line = "A (maize): may complete a dry spell in emergence on 2026-10-20"
+  with_services(() => expect_warning(maize_a, "10-17", 3, line))
+}
+
+test "with the satellite down, a dry spell is possible at once" with Peers = DryServices {} {
+  line = "A (beans): may complete a dry spell in flowering on 2026-11-14"
+  with_services(() => {
+    set_peer("satellite", :status(503))
+    expect_warning(beans_a, "11-13", 3, line, exit_code: 1)
+  })
+}
+
+test "on one date, due plots come first, and then the file's order holds"
+    with Peers = DryServices {} {
+  Peers.odd_readings = final_null
+  plots = [("z", "no"), ("y", "yes"), ("x", "no"), ("w", "yes")].map(
+    ((id, use_gauges)) => "{id},-1.57,37.24,beans,2026-10-05,{use_gauges}"
+  )
+  with_services(() => {
+    lines = run_warning(plots.join("\n"), "11-13", each(3, 5)).stdout.lines()
+    expect lines[4].starts_with("4 warnings")
+    expect lines[5..9].map(line => line.trim().first_bytes(1)).join("") == "ywzx"
+  })
+}
+
+test "a warning names every stage that its possible date could end a spell in"
+    with Peers = DryServices {} {
+  stages = [("podding", 36, 7), ("filling", 38, 7), ("budding", 30, 7), ("setting", 30, 8)].map(
+    ((name, first, dry)) => {
+      "\{\"name\": \"{name}\", \"first_day\": {first}, \"last_day\": 50, \"dry_spell_days\": {dry}\}"
+    }
+  )
+  flowering = `{ "name": "flowering", "first_day": 30, "last_day": 50, "dry_spell_days": 7 }`
+  Peers.odd_readings = final_null
+  line = "A (beans): may complete a dry spell in podding or budding on 2026-11-16"
+  with_services(() => {
+    write_file("rules.json", definitions_json.replace(flowering, stages.join(",")))
+    expect_warning(beans_a, "11-13", 3, line)
+  })
+}
+
 // ## Random seasons, against a model
 
 // Like real services, these send only the dates that they're asked for.

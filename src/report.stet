@@ -63,10 +63,10 @@ pub data Warnings { through: Date, listed: List<Warning> }
 pub fn Report.warnings(self, days: WarnDays) -> Warnings {
   ahead = spans.after(@through, days)
   var listed = @entries.filter_map(entry => {
-    warnings.warning(entry.plot, entry.finding.verdict, @evidence(entry.plot), ahead)
+    warnings.warning(entry.plot, entry.finding, @evidence(entry.plot), ahead)
   })
 
-  listed.sort_by(warning => warning.due.date)
+  listed.sort_by(warning => warning.rank())
   Warnings { through: ahead.last, listed }
 }
 
@@ -80,9 +80,16 @@ fn Entry.line(self) -> Text {
 }
 
 fn warning_line(warning: Warning) -> Text {
-  Warning { id, crop, due } = warning
-  words = "affected on {due.date} if no rain falls: {due.reason}"
-  plot_line(id, crop, words, due.rests_on_preliminary)
+  var parts = List<Text>()
+  if warning.possible_before_due() is some(possible) {
+    parts.push("may complete a dry spell in {possible.stages.join(" or ")} on {possible.date}")
+  }
+
+  if warning.due is some(due) {
+    parts.push("affected on {due.date} if no rain falls: {due.reason}")
+  }
+
+  plot_line(warning.id, warning.crop, parts.join("; "), warning.rests_on_preliminary())
 }
 
 fn warnings_section(warned: Warnings?) -> Text {
