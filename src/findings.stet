@@ -185,13 +185,7 @@ fn describe_rains(season: Season, starts: [Size?]) -> Text {
 }
 
 pub fn Finding.longest_dry_runs(self) -> Text {
-  ranges = @dry_runs.map(run => {
-    StageRun { stage, length } = run
-    up_to = if length.at_least < length.at_most { " to {length.at_most}" } else { "" }
-    "{stage.name} {length.at_least}{up_to}"
-  })
-
-  ranges.join("; ")
+  @dry_runs.map(run => "{run.stage.name} {run.length.text()}").join("; ")
 }
 
 // ## What's proved of a finding

@@ -107,7 +107,7 @@ fn check_is_new(out: cli.File) {
 }
 
 fn publish(found: Report, warned: Warnings?, out: cli.File) {
-  sheets.save(found, out.path()) catch e {
+  sheets.save(found, warned, out.path()) catch e {
     fail Failure { exit: :not_written, messages: ["can't save the report: {e.operator_message()}"] }
   }
 

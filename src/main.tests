@@ -550,12 +550,19 @@ fn run_warning(rows: Str, through: Str, days: Int) -> CommandResult {
   run_command("{command.replace("12-31", through)} --warn {days}")
 }
 
-// Runs one plot that's warned of, and checks its line.
-fn expect_warning(plot: Str, through: Str, days: Int, line: Str, exit_code: Int = 0) {
+fn has_warning_rows(rows: [Text]) -> Bool {
+  header = "plot,crop,due,reason,rests_on_preliminary,possible,stages,dry_days_now"
+  read_file("report/warnings.csv")
+    == some("\u{feff}{header}\r\n{rows.map(row => "{row}\r\n").join("")}")
+}
+
+// Runs one plot that's warned of, and checks its line and its row.
+fn expect_warning(plot: Str, through: Str, days: Int, line: Str, row: Str, exit_code: Int = 0) {
   run = run_warning(plot, through, days)
   last = date("2026-{through}").plus_days(days) else panic("the day is in the calendar")
   expect run.exit_code == exit_code
   expect run.stdout.contains("0 affected\n\n1 warning through {last}\n  {line}\n\n1 uncertain\n")
+  expect has_warning_rows([row])
 }
 
 test "--warn takes only a whole number from 1 to 30" {
@@ -597,13 +604,17 @@ test "warnings are listed by date, before the uncertain plots" with Peers = DryS
     """
   with_services(() => {
     expect run_warning("{beans_b}\n{beans_a}", "11-13", 4) == CommandResult { stdout: printed }
+    expect has_warning_rows([
+      "A,beans,2026-11-16,{seven_dry},no,2026-11-16,flowering,4",
+      "B,beans,2026-11-17,{seven_dry},no,2026-11-17,flowering,4",
+    ])
   })
 }
 
 test "a date after the window gives no warning" with Peers = DryServices {} {
   with_services(() => {
     run = run_warning("{beans_b}\n{beans_a}", "11-13", 2)
-    expect run.exit_code == 0
+    expect run.exit_code == 0 and has_warning_rows([])
     expect run.stdout.contains("0 affected\n\n0 warnings through 2026-11-15\n\n2 uncertain\n")
   })
 }
@@ -616,6 +627,7 @@ test "a warning is marked if the verdict would be" with Peers = DryServices {} {
       "11-13",
       3,
       "A (beans): affected on 2026-11-16 if no rain falls: {seven_dry} (on preliminary readings)",
+      "A,beans,2026-11-16,{seven_dry},yes,2026-11-16,flowering,4",
     )
   )
 }
@@ -628,6 +640,7 @@ test "dry days before a stage don't bring a warning's date forward" with Peers =
       "11-04",
       5,
       "A (beans): affected on 2026-11-09 if no rain falls: {seven_dry}",
+      "A,beans,2026-11-09,{seven_dry},no,2026-11-09,flowering,11",
     )
   )
 }
@@ -640,6 +653,7 @@ test "rains that are about to fail get a warning" with Peers = DryServices {} {
       "11-17",
       3,
       "A (maize): affected on 2026-11-20 if no rain falls: the rains failed",
+      "A,maize,2026-11-20,the rains failed,no,,,48",
     )
   )
 }
@@ -649,22 +663,36 @@ const final_null: List<Text> = [`{"date": "2026-11-11", "mm": null, "status": "f
 test "a gap can hide a dry spell that ends before the due date" with Peers = DryServices {} {
   Peers.odd_readings = final_null
   possible = "A (beans): may complete a dry spell in flowering on 2026-11-16"
-  (days, line) =
-    each((3, possible), (5, "{possible}; affected on 2026-11-18 if no rain falls: {seven_dry}"))
-  with_services(() => expect_warning(beans_a, "11-13", days, line))
+  (days, line, row) = each(
+    (3, possible, "A,beans,,,no,2026-11-16,flowering,2 to 4"),
+    (
+      5,
+      "{possible}; affected on 2026-11-18 if no rain falls: {seven_dry}",
+      "A,beans,2026-11-18,{seven_dry},no,2026-11-16,flowering,2 to 4",
+    ),
+  )
+  with_services(() => expect_warning(beans_a, "11-13", days, line, row))
 }
 
 test "nothing is due if the dry days would make a false start" with Peers = DryServices {} {
   Peers.dry = ("10-11", "10-17")
   line = "A (maize): may complete a dry spell in emergence on 2026-10-20"
-  with_services(() => expect_warning(maize_a, "10-17", 3, line))
+  row = "A,maize,,,no,2026-10-20,emergence,7"
+  with_services(() => expect_warning(maize_a, "10-17", 3, line, row))
 }
 
 test "with the satellite down, a dry spell is possible at once" with Peers = DryServices {} {
   line = "A (beans): may complete a dry spell in flowering on 2026-11-14"
   with_services(() => {
     set_peer("satellite", :status(503))
-    expect_warning(beans_a, "11-13", 3, line, exit_code: 1)
+    expect_warning(
+      beans_a,
+      "11-13",
+      3,
+      line,
+      "A,beans,,,no,2026-11-14,flowering,0 to 44",
+      exit_code: 1,
+    )
   })
 }
 
@@ -693,7 +721,59 @@ test "a warning names every stage that its possible date could end a spell in"
   line = "A (beans): may complete a dry spell in podding or budding on 2026-11-16"
   with_services(() => {
     write_file("rules.json", definitions_json.replace(flowering, stages.join(",")))
-    expect_warning(beans_a, "11-13", 3, line)
+    expect_warning(beans_a, "11-13", 3, line, "A,beans,,,no,2026-11-16,podding or budding,2 to 4")
+  })
+}
+
+test "a plot can get a warning before its evidence begins" with Peers = DryServices {} {
+  line = "A (maize): may complete a dry spell in emergence on 2026-10-14"
+  row = "A,maize,,,no,2026-10-14,emergence,0"
+  with_services(() => expect_warning(maize_a, each("09-14", "09-30"), 30, line, row))
+}
+
+test "a plot's id can't add a warning's line, or a formula to its sheet"
+    with Peers = DryServices {} {
+  id = each("=a\u{b}  b", "007")
+  with_services(() => {
+    printed = run_warning(beans_a.replace("A", id), "11-13", 3).stdout.replace("\u{b}", "\n")
+    expect printed.lines().count(line => line.starts_with("  ")) == 2
+    expect cells_of("report/warnings.csv").map(row => row[0]) == ["'{id}"]
+  })
+}
+
+test "asking for warnings changes nothing else" {
+  (peer, exit_code) = each(("", 0), ("gauges", 1))
+  plain = command.replace("12-31", "12-06").replace("report", "plain")
+  with_services(() => {
+    if not peer.is_empty() { set_peer(peer, :status(503)) }
+    without = run_command(plain)
+    asked = replace(edit Peers.asked, [])
+    run = run_command("{plain.replace("plain", "report")} --warn 30")
+    expect run.exit_code == exit_code and without.exit_code == exit_code
+    expect Peers.asked.sorted() == asked.sorted()
+
+    var sections = run.stdout.split_text("\n\n").list()
+    expect sections.remove(2).contains("if no rain falls")
+    expect sections.join("\n\n") == without.stdout and read_file("plain/warnings.csv") is none
+    for file in ["plots.csv", "days.csv"] {
+      expect rows_of("report/{file}") == rows_of("plain/{file}")
+    }
+  })
+}
+
+test "whatever fails, the warnings are saved just when the other sheets are"
+    with Peers = DryServices {} {
+  set_time_limit(120s)
+  with_services(() => {
+    write_file("plots.csv", "{plots_header}\n{beans_a}")
+    run = simulate(() => run_command("{command.replace("12-31", "11-13")} --warn 3"))
+    if read_file("report/plots.csv") is none {
+      expect run.exit_code > 1 and read_file("report/warnings.csv") is none
+    } else if rows_of("report/days.csv")[1].contains("not fetched") {
+      expect has_warning_rows(["A,beans,,,no,2026-11-14,flowering,0 to 44"])
+    } else {
+      expect has_warning_rows(["A,beans,2026-11-16,{seven_dry},no,2026-11-16,flowering,4"])
+    }
   })
 }
 

@@ -82,7 +82,7 @@ fn Entry.line(self) -> Text {
 fn warning_line(warning: Warning) -> Text {
   var parts = List<Text>()
   if warning.possible_before_due() is some(possible) {
-    parts.push("may complete a dry spell in {possible.stages.join(" or ")} on {possible.date}")
+    parts.push("may complete a dry spell in {possible.stages_text()} on {possible.date}")
   }
 
   if warning.due is some(due) {

@@ -1,4 +1,4 @@
-// Saves a report as two spreadsheets: the list of plots, and the evidence for each of their days.
+// Saves a report as spreadsheets: the list of plots, the evidence for their days, and any warnings.
 import csv
 import error
 import file_trees
@@ -7,7 +7,8 @@ import ./definitions { Season }
 import ./dry_runs { has_dry_run }
 import ./evidence { Evidence, Source }
 import ./rain { Mm, extremes }
-import ./report { Entry, Report }
+import ./report { Entry, Report, Warnings }
+import ./warnings { Warning }
 
 const byte_order_mark = "\u{feff}"  // Excel needs this to read UTF-8.
 
@@ -114,6 +115,24 @@ fn stages_on(entry: Entry, position: Size) -> Text {
   names.join("; ")
 }
 
+const warning_columns: List<Text> = [
+  "plot", "crop", "due", "reason", "rests_on_preliminary", "possible", "stages", "dry_days_now",
+]
+
+fn warning_row(warning: Warning) -> List<Text> {
+  Warning { id, crop, due, possible, dry_days_now } = warning
+  [
+    id,
+    crop,
+    if due is some(own) { "{own.date}" } else { "" },
+    due?.reason else "",
+    if warning.rests_on_preliminary() { "yes" } else { "no" },
+    if possible is some(own) { "{own.date}" } else { "" },
+    if possible is some(own) { own.stages_text() } else { "" },
+    dry_days_now.text(),
+  ]
+}
+
 // The first column has the plot's id, and a spreadsheet mustn't turn 007 into 7.
 fn new_sheet() -> csv.Writer { csv.Writer.for_people(',', [:words]) }
 
@@ -143,11 +162,21 @@ fn write_days(found: Report, add: fn([u8]) fails error.Error) {
   }
 }
 
+fn write_warnings(warned: Warnings, add: fn([u8]) fails error.Error) {
+  var sheet = new_sheet()
+  sheet.write_row(warning_columns)
+  for warning in warned.listed { sheet.write_row(warning_row(warning)) }
+  add(byte_order_mark + sheet.take_text())
+}
+
 // The folder appears whole or not at all, so a list is never beside another run's evidence.
-pub fn save(found: Report, folder: Path) {
+pub fn save(found: Report, warned: Warnings?, folder: Path) {
   options = system.TreeOptions { max_total_bytes: Size.largest(), mode: 0o666 }
   file_trees.save_tree_with(folder, options, (edit tree) => {
     tree.add_file("plots.csv", fill: add => write_plots(found, add))
     tree.add_file("days.csv", fill: add => write_days(found, add))
+    if warned is some(own) {
+      tree.add_file("warnings.csv", fill: add => write_warnings(own, add))
+    }
   })
 }

@@ -54,8 +54,12 @@ pub spec fn Terms.is_affected(self, truth: [Mm], rains_start: Size?) -> Bool {
 
 // ## What can be said with days missing
 
-// How long a stage's longest dry run can be.
+// How long a dry run, such as a stage's longest, can be.
 pub data RunLength { at_least: Size, at_most: Size }
+
+pub fn RunLength.text(self) -> Text {
+  if @at_least < @at_most { "{@at_least} to {@at_most}" } else { "{@at_least}" }
+}
 
 pub fn Terms.longest_run(self, rain: Extremes, stage: Stage, crop_start: Size) -> RunLength {
   window = stage.window(crop_start)

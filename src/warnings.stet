@@ -8,6 +8,7 @@ import ./findings { Finding }
 import ./plots { Plot }
 import ./rain { Mm, extremes }
 import ./spans { Span }
+import ./verdicts { RunLength }
 
 // When a plot becomes affected if no rain falls, and what a run through that day would say of it.
 pub data Due { date: Date, reason: Text, rests_on_preliminary: Bool }
@@ -15,7 +16,9 @@ pub data Due { date: Date, reason: Text, rests_on_preliminary: Bool }
 // The first day that could end a dry spell, and the names of the stages that it could be in.
 pub data Possible { date: Date, stages: List<Text> }
 
-pub data Warning { id: Text, crop: Text, due: Due?, possible: Possible? }
+pub fn Possible.stages_text(self) -> Text { @stages.join(" or ") }
+
+pub data Warning { id: Text, crop: Text, due: Due?, possible: Possible?, dry_days_now: RunLength }
   where due is not none or possible is not none
 
 // `ahead` has the days to warn of, and begins on the day after the evidence stops.
@@ -26,7 +29,14 @@ pub fn warning(plot: Plot, finding: Finding, evidence: Evidence, ahead: Span) ->
   due = find_due(plot.season, evidence, window)
   possible = find_possible(plot.season, rain.driest, finding.crop_starts.days, window)
   if due is none and possible is none { return none }
-  Warning { id: plot.id, crop: plot.crop, due, possible }
+
+  wet_mm = plot.season.terms.rains.wet_mm
+  dry_days_now = RunLength {
+    at_least: dry_runs.ending_before(rain.wettest, window.first, wet_mm),
+    at_most: dry_runs.ending_before(rain.driest, window.first, wet_mm),
+  }
+
+  Warning { id: plot.id, crop: plot.crop, due, possible, dry_days_now }
 }
 
 // Returns the possible date and its stages, unless the plot is due by then.
