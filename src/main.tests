@@ -6,7 +6,7 @@ import server/scenarios {
   CommandResult, FakeResponse, PeerRequest, Peers, peer_address, read_file, run_command, set_peer,
   write_file,
 }
-import ./model { Farm, Outcome, World, date_of }
+import ./model { Farm, Outcome, Warned, World, date_of }
 import ./samples { date, definitions_json, plots_header }
 
 with scenarios
@@ -830,6 +830,13 @@ fn expect_true_of(outcome: Outcome, listed: [Text], days: [List<Text>]) {
   }
 }
 
+fn write_inputs(world: World) {
+  write_file("rules.json", model.definitions_json)
+  write_file("plots.csv", "{plots_header}\n{world.farms.map(farm => farm.csv_row()).join("\n")}")
+}
+
+fn command_through(day: Int) -> Text { command.replace("2026-12-31", "{date_of(day)}") }
+
 fn expect_agrees(
   world: World,
   farm: Farm,
@@ -868,9 +875,8 @@ test "a random season's report agrees with the model" (seed: u64) with Peers = M
   Peers.sent = world.sent
   Peers.down = world.down
   with_services(() => {
-    write_file("rules.json", model.definitions_json)
-    write_file("plots.csv", "{plots_header}\n{world.farms.map(farm => farm.csv_row()).join("\n")}")
-    run = run_command(command.replace("2026-12-31", "{date_of(world.through)}"))
+    write_inputs(world)
+    run = run_command(command_through(world.through))
     listed = cells_of("report/plots.csv")
     days = cells_of("report/days.csv")
     expect run.exit_code == if days.any(row => row[2] == "not fetched") { 1 } else { 0 }
@@ -895,6 +901,76 @@ test "a random season's report agrees with the model" (seed: u64) with Peers = M
     }
 
     expect listed == grouped and run.stdout == printed
+  })
+}
+
+// Returns a world that's seen before or in its season, and a number of days to warn of.
+fn world_in_season(seed: u64) -> (World, Size) {
+  var rng = random.new(seed)
+  var world = World(edit rng)
+  world.through = rng.below(12) - 2
+  (world, 1 + rng.below(8))
+}
+
+fn date_cell(day: Int?) -> Text {
+  if day is some(own) { "{date_of(own)}" } else { "" }
+}
+
+// Leaves out the reason, which the next test checks.
+fn model_row(farm: Farm, warned: Warned) -> Text {
+  mark = if warned.is_marked { "yes" } else { "no" }
+  stages = if warned.possible is none { "" } else { "flowering" }
+  "{farm.id}|{date_cell(warned.due)}|{mark}|{date_cell(warned.possible)}|{stages}|{warned.dry_days_now}"
+}
+
+test "a random season's warnings agree with the model" (seed: u64) with Peers = ModelServices {} {
+  set_time_limit(120s)
+  (world, days) = world_in_season(seed)
+  Peers.sent = world.sent
+  Peers.down = world.down
+  with_services(() => {
+    write_inputs(world)
+    _ = run_command("{command_through(world.through)} --warn {days}")
+    uncertain = cells_of("report/plots.csv").filter(row => row[1] == "uncertain").map(row => row[0])
+
+    var expected = List<Text>()
+    for day in world.through + 1..=world.through + days {
+      var only_possible = List<Text>()
+      for farm in world.farms.filter(one => uncertain.has(one.id)) {
+        warned = world.warned(farm, days)
+        if [warned.due, warned.possible].filter_map(own => own).min() != some(day) { continue }
+        edit rows = if warned.due == some(day) { expected } else { only_possible }
+        rows.push(model_row(farm, warned))
+      }
+
+      expected.append(only_possible)
+    }
+
+    saved = cells_of("report/warnings.csv")
+    expect saved.map(row => "{row[0]}|{row[2]}|{row[4..].join("|")}") == expected
+  })
+}
+
+test "with no rain, later runs call a plot affected on its due date, as it was warned" (seed: u64)
+    with Peers = ModelServices {} {
+  set_time_limit(120s)
+  (world, days) = world_in_season(seed)
+  Peers.sent = world.sent_without_rain()
+  Peers.down = world.down.filter(service => service != "satellite")
+  with_services(() => {
+    write_inputs(world)
+    _ = run_command("{command_through(world.through)} --warn {days}")
+    var affected =
+      cells_of("report/plots.csv").filter(row => row[1] == "affected").map(row => row[0])
+    for day in world.through + 1..=world.through + days {
+      _ = run_command(command_through(day).replace("report", "day{day}"))
+      newly = cells_of("day{day}/plots.csv")
+        .filter(row => row[1] == "affected" and not affected.has(row[0]))
+      due = cells_of("report/warnings.csv").filter(row => row[2] == "{date_of(day)}")
+      expect due.map(row => "{row[0]}|{row[3]}|{row[4]}").sorted()
+        == newly.map(row => "{row[0]}|{row[2]}|{row[3]}").sorted()
+      affected.append(newly.map(row => row[0]))
+    }
   })
 }
 

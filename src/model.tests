@@ -136,11 +136,15 @@ pub fn World.days_listed(self, farm: Farm) -> List<Int> {
 // `flowering` has that stage's days, and is empty if the crop never started.
 pub data Outcome { rains_start: Int?, flowering: List<Int>, longest_dry_run: Int, verdict: Text }
 
-fn Farm.outcome(self, rain: [Int]) -> Outcome {
-  rains_start = [1, 2, 3].first_where(day => {
-    rain[day] >= 2 and rain[day] + rain[day + 1] >= 20 and rain[day + 2..day + 5].any(mm => mm >= 2)
-  })
+fn begins_the_rains(rain: [Int], day: Int) -> Bool {
+  rain[day] >= 2 and rain[day] + rain[day + 1] >= 20 and rain[day + 2..day + 5].any(mm => mm >= 2)
+}
 
+fn Farm.outcome(self, rain: [Int]) -> Outcome {
+  @outcome_given(rain, [1, 2, 3].first_where(day => begins_the_rains(rain, day)))
+}
+
+fn Farm.outcome_given(self, rain: [Int], rains_start: Int?) -> Outcome {
   var start = @planted
   if @crop == "maize" {
     day = rains_start
@@ -155,6 +159,13 @@ fn Farm.outcome(self, rain: [Int]) -> Outcome {
   Outcome { rains_start, flowering, longest_dry_run, verdict }
 }
 
+fn World.known(self, farm: Farm, trust_preliminary: Bool) -> List<Int?> {
+  List.filled_by(day_count, day => {
+    seen = @seen(farm, day)
+    if seen.is_final or trust_preliminary { seen.mm } else { none }
+  })
+}
+
 // Fills a farm's gaps with drought, then with storms, and then in some random ways.
 pub fn World.outcomes(
   self,
@@ -162,15 +173,67 @@ pub fn World.outcomes(
   trust_preliminary: Bool,
   edit rng: random.Rng,
 ) -> List<Outcome> {
-  known = List.filled_by(day_count, day => {
-    seen = @seen(farm, day)
-    if seen.is_final or trust_preliminary { seen.mm } else { none }
-  })
-
+  known = @known(farm, trust_preliminary)
   var outcomes = [0, 20].map(filling => farm.outcome(known.map(mm => mm else filling)))
   for _ in 0..10 {
     outcomes.push(farm.outcome(known.map(mm => mm else some_rain(edit rng))))
   }
 
   outcomes
+}
+
+// ## Warnings
+
+// Returns what happened from each day that the rains may have started, with the gaps filled one
+// way.
+fn Farm.from_each_start(self, known: [Int?], filling: Int) -> List<Outcome> {
+  var starts = List<Int?>()
+  for day in [1, 2, 3] {
+    if begins_the_rains(known.map(mm => mm else 20), day) { starts.push(day) }
+    if begins_the_rains(known.map(mm => mm else 0), day) { break }
+    if day == 3 { starts.push(none) }
+  }
+
+  starts.map(start => @outcome_given(known.map(mm => mm else filling), start))
+}
+
+fn World.is_affected_if_dry(self, farm: Farm, last: Int, trust_preliminary: Bool) -> Bool {
+  var known = @known(farm, trust_preliminary)
+  for day in 0..day_count {
+    if @through < day <= last { known[day] = 0 }
+  }
+
+  farm.from_each_start(known, 20).all(outcome => outcome.verdict == "affected")
+}
+
+pub data Warned { due: Int?, is_marked: Bool, possible: Int?, dry_days_now: Text }
+
+// Returns an uncertain farm's dates in the next `days` days.
+pub fn World.warned(self, farm: Farm, days: Size) -> Warned {
+  window = List.filled_by(days, at => @through + 1 + at)
+  due = window.first_where(day => @is_affected_if_dry(farm, day, trust_preliminary: true))
+  is_marked = due is some(day) and not @is_affected_if_dry(farm, day, trust_preliminary: false)
+
+  known = @known(farm, trust_preliminary: true)
+  possible = window.first_where(last => farm.from_each_start(known, 0).any(outcome => {
+    [last - 1, last].all(day => outcome.flowering.has(day) and (known[day] else 0) < 2)
+  }))
+
+  so_far = @days_listed(farm).map(day => known[day]).reversed()
+  at_least = so_far.find_where(mm => (mm else 20) >= 2) else so_far.size
+  at_most = so_far.find_where(mm => (mm else 0) >= 2) else so_far.size
+  dry_days_now = if at_least == at_most { "{at_least}" } else { "{at_least} to {at_most}" }
+  Warned { due, is_marked, possible, dry_days_now }
+}
+
+// Returns the readings that the services have once every day after `through` has been rainless.
+pub fn World.sent_without_rain(self) -> List<Sent> {
+  var sent = @sent.filter(one => one.day <= @through)
+  for village in Village.all {
+    for day in @through + 1..day_count {
+      sent.push(Sent { source: village.square, day, status: "final", mm: 0 })
+    }
+  }
+
+  sent
 }
