@@ -81,6 +81,12 @@ pub fn Season.span(self) -> Span {
 
 // Returns the positions of the dates that are in both the season and `span`.
 pub fn Season.window(self, span: Span) -> Window {
+  claim result.end <= @terms.days_needed()
+  claim every position in 0..@terms.days_needed() {
+    (position >= result.first) == (epoch_day(@first) + position >= epoch_day(span.first))
+      and (position < result.end) == (epoch_day(@first) + position <= epoch_day(span.last))
+  }
+
   size = @terms.days_needed()
   Window {
     first: time.days_between(@first, span.first).clamp(0, size),

@@ -47,6 +47,9 @@ pub fn assess(season: Season, evidence: Evidence) -> Finding {
   spec bounds = extremes(evidence.amounts())
   claim result.crop_starts == crop_starts(season.terms, season.terms.rains.possible_starts(bounds))
   claim result.dry_runs == stage_runs(season.terms, bounds, result.crop_starts)
+  claim if result.verdict is :affected {
+    result.reason == why_affected(result.dry_runs, result.crop_starts)
+  }
 
   terms = season.terms
   amounts = evidence.amounts()

@@ -10,6 +10,8 @@ pub Span is Json
 // Returns the `count` days that follow `date`.
 pub fn after(date: Date, count: Size) -> Span {
   require count > 0
+  claim epoch_day(result.first) == epoch_day(date) + 1
+  claim epoch_day(result.last) == epoch_day(date) + count
 
   last = date.plus_days(count) else panic("the days end before the calendar does")
   Span { first: date.plus_days(1) else panic("the first day isn't after the last"), last }

@@ -1,14 +1,14 @@
 // Warns of the uncertain plots that could become affected in the days after a report.
-import time { Date }
+import time { Date, epoch_day }
 import ./crops { Stage }
 import ./definitions { Season }
 import ./dry_runs { Window }
-import ./evidence { Day, Evidence, Measurement }
+import ./evidence { Day, Evidence, Fetched, Measurement }
 import ./findings { Finding }
 import ./plots { Plot }
-import ./rain { Mm, extremes }
+import ./rain { Mm, extremes, only_fills_gaps }
 import ./spans { Span }
-import ./verdicts { RunLength }
+import ./verdicts { RunLength, Terms }
 
 // When a plot becomes affected if no rain falls, and what a run through that day would say of it.
 pub data Due { date: Date, reason: Text, rests_on_preliminary: Bool }
@@ -61,18 +61,50 @@ const rainless_day = Day.measured(Measurement { source: 0, mm: 0, status: :final
 // Returns the evidence that a run would have if the satellite sent a final 0 from `first` to
 // `last`.
 fn without_rain(evidence: Evidence, first: Size, last: Size) -> Evidence {
+  require last < evidence.days.size
+  claim result.days.size == evidence.days.size
+  claim every at, day in result.days {
+    day == if first <= at <= last { rainless_day } else { evidence.days[at] }
+  }
+
   var later = copy evidence
   for day in first..=last { later.days[day] = rainless_day }
   later
 }
 
-// More readings never undo a definite verdict, so a binary search finds the first day.
-fn find_due(season: Season, evidence: Evidence, window: Window) -> Due? {
-  days = List.filled_by(window.end - window.first, at => window.first + at)
-  day = try days.get(days.partition_point(last => {
-    season.terms.verdict(without_rain(evidence, window.first, last).amounts()) is not :affected
-  }))
+fn is_due_by(terms: Terms, evidence: Evidence, first: Size, last: Size) -> Bool {
+  terms.verdict(without_rain(evidence, first, last).amounts()) is :affected
+}
 
+// Returns the first day that a plot is due by, or else the window's end. More readings never undo a
+// definite verdict, so a binary search finds it.
+fn due_day(terms: Terms, evidence: Evidence, window: Window) -> Size {
+  require window.end <= evidence.days.size, terms.days_needed() <= evidence.days.size
+  claim window.first <= result <= window.end
+  claim result == window.end or is_due_by(terms, evidence, window.first, result)
+  claim result == window.first or not is_due_by(terms, evidence, window.first, result - 1)
+
+  var low = window.first, high = window.end
+  while low < high {
+    middle = (low + high) / 2
+    if is_due_by(terms, evidence, window.first, middle) { high = middle } else { low = middle + 1 }
+  }
+
+  low
+}
+
+fn find_due(season: Season, evidence: Evidence, window: Window) -> Due? {
+  spec first_day = due_day(season.terms, evidence, window)
+  claim (result is none) == (first_day == window.end)
+  claim if result is some(due) {
+    then = findings.assess(season, without_rain(evidence, window.first, first_day))
+    epoch_day(due.date) == epoch_day(season.first) + first_day
+      and due.reason == then.reason
+      and due.rests_on_preliminary == then.rests_on_preliminary
+  }
+
+  day = due_day(season.terms, evidence, window)
+  if day == window.end { return none }
   found = findings.assess(season, without_rain(evidence, window.first, day))
   Due {
     date: season.date(day),
@@ -103,4 +135,92 @@ fn find_possible(season: Season, driest: [Mm], crop_starts: [Size], window: Wind
   }
 
   none
+}
+
+// ## What's proved of a warning
+
+// Whether `later` has a final 0, from any source, for each day after `through` up to `last`, and
+// its other days are as they are `now`.
+spec fn stays_dry(
+  now: Evidence,
+  later: Evidence,
+  season: Season,
+  through: Date,
+  last: Date,
+) -> Bool {
+  later.days.size == now.days.size and every at, day in later.days {
+    if epoch_day(through) < epoch_day(season.first) + at <= epoch_day(last) {
+      day is :measured(used) and used.mm == 0 and used.status is :final
+    } else {
+      day == now.days[at]
+    }
+  }
+}
+
+// If no rain falls and earlier days stay as they are, a run through a day of the window calls a
+// plot affected just when it's due by then. On the due date, it gives the warning's reason and
+// mark.
+pub proof fn a_plot_becomes_affected_on_exactly_its_due_date(
+  plot: Plot,
+  fetched: Fetched,
+  now: Evidence,
+  later: Evidence,
+  through: Date,
+  ahead: Span,
+  last: Date,
+) {
+  spec season = plot.season
+
+  require now.is_from(fetched, season, through), stays_dry(now, later, season, through, last)
+  require epoch_day(ahead.first) == epoch_day(through) + 1, ahead.has(last)
+
+  claim if findings.assess(season, now) returns first
+      and first.verdict is not :affected
+      and warning(plot, first, now, ahead) returns warned
+      and findings.assess(season, later) returns found {
+    if warned is some(own) and own.due is some(due) and due.date <= last {
+      found.verdict is :affected
+        and (due.date < last
+          or found.reason == due.reason and found.rests_on_preliminary == due.rests_on_preliminary)
+    } else {
+      found.verdict is not :affected
+    }
+  }
+
+  window = season.window(ahead)
+  end = min(epoch_day(last) - epoch_day(season.first) + 1, window.end)
+  prove every day in window.first..window.end { now.days[day] is :to_come }
+
+  // Rainless days only fill gaps, so a definite verdict stays.
+  prove only_fills_gaps(now.amounts(), later.amounts())
+  verdicts.filling_gaps_keeps_a_definite_verdict(season.terms, now.amounts(), later.amounts())
+  if end <= window.first {
+    prove later.amounts() == now.amounts()
+  } else {
+    // The later run has the amounts that the search supposed for that day.
+    supposed = without_rain(now, window.first, end - 1)
+    prove later.amounts() == supposed.amounts()
+    prove later.final_amounts() == supposed.final_amounts()
+    the_search_finds_the_first_day(season.terms, now, window, end - 1)
+  }
+}
+
+proof fn the_search_finds_the_first_day(
+  terms: Terms,
+  evidence: Evidence,
+  window: Window,
+  day: Size,
+) {
+  require window.end <= evidence.days.size, terms.days_needed() <= evidence.days.size
+  require window.has(day), every at in window.first..window.end { evidence.days[at] is :to_come }
+
+  claim is_due_by(terms, evidence, window.first, day) == (due_day(terms, evidence, window) <= day)
+
+  found = due_day(terms, evidence, window)
+  (sooner, later) = if found <= day { (found, day) } else { (day, found - 1) }
+  verdicts.filling_gaps_keeps_a_definite_verdict(
+    terms,
+    without_rain(evidence, window.first, sooner).amounts(),
+    without_rain(evidence, window.first, later).amounts(),
+  )
 }
