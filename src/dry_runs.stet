@@ -6,7 +6,7 @@ pub data Window { first: Size, end: Size } where first <= end
 
 pub fn Window.has(self, day: Size) -> Bool { @first <= day < @end }
 
-spec fn is_dry_throughout(rain: [Mm], first: Int, end: Int, wet_mm: Mm) -> Bool {
+pub spec fn is_dry_throughout(rain: [Mm], first: Int, end: Int, wet_mm: Mm) -> Bool {
   every day in first..end { 0 <= day < rain.size and rain[day] < wet_mm }
 }
 
@@ -39,6 +39,12 @@ pub fn longest(rain: [Mm], window: Window, wet_mm: Mm) -> Size {
 // Returns the length of the dry run that ends just before `end`.
 pub fn ending_before(rain: [Mm], end: Size, wet_mm: Mm) -> Size {
   require end <= rain.size
+  claim result <= end
+  claim every length: Int {
+    if length >= 1 {
+      (length <= result) == is_dry_throughout(rain, end - length, end, wet_mm)
+    }
+  }
 
   last_wet = rain[..end].find_last_where(mm => mm >= wet_mm) else return end
   end - last_wet - 1

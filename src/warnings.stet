@@ -2,11 +2,12 @@
 import time { Date, epoch_day }
 import ./crops { Stage }
 import ./definitions { Season }
-import ./dry_runs { Window }
+import ./dry_runs { Window, is_dry_throughout }
 import ./evidence { Day, Evidence, Fetched, Measurement }
 import ./findings { Finding }
+import ./onset
 import ./plots { Plot }
-import ./rain { Mm, extremes, only_fills_gaps }
+import ./rain { Mm, could_be, extremes, extremes_surround_the_truth, only_fills_gaps }
 import ./spans { Span }
 import ./verdicts { RunLength, Terms }
 
@@ -115,20 +116,66 @@ fn find_due(season: Season, evidence: Evidence, window: Window) -> Due? {
 
 // ## The possible date
 
+// Whether `day` is the last of a stage's `dry_spell_days` dry days in a row, all inside the stage.
+spec fn completes_a_spell(rain: [Mm], wet_mm: Mm, stage: Stage, crop_start: Int, day: Int) -> Bool {
+  first = day + 1 - stage.dry_spell_days
+  crop_start + stage.first_day - 1 <= first
+    and day < crop_start + stage.last_day
+    and is_dry_throughout(rain, first, day + 1, wet_mm)
+}
+
 // Whether the last days of a dry run, which ends on `day`, make a spell inside the stage.
 fn ends_a_spell(stage: Stage, crop_start: Size, day: Size, run: Size) -> Bool {
   inside = stage.window(crop_start)
   inside.has(day) and min(run, day + 1 - inside.first) >= stage.dry_spell_days
 }
 
-// In `driest`, a day is dry unless it was measured wet.
-fn find_possible(season: Season, driest: [Mm], crop_starts: [Size], window: Window) -> Possible? {
-  for day in window.first..window.end {
-    run = dry_runs.ending_before(driest, day + 1, season.terms.rains.wet_mm)
-    stages = season.terms.crop.stages.filter(stage => {
-      crop_starts.any(start => ends_a_spell(stage, start, day, run))
-    })
+spec fn may_end_a_spell(
+  terms: Terms,
+  driest: [Mm],
+  crop_starts: [Size],
+  stage: Stage,
+  day: Int,
+) -> Bool {
+  any start in crop_starts {
+    completes_a_spell(driest, terms.rains.wet_mm, stage, start, day)
+  }
+}
 
+// Returns the stages in which `day` could end a spell. In `driest`, a day is dry unless it was
+// measured wet.
+fn stages_at_risk(terms: Terms, driest: [Mm], crop_starts: [Size], day: Size) -> List<Stage> {
+  require day < driest.size
+  claim every stage: Stage {
+    result.has(stage)
+      == (terms.crop.stages.has(stage) and may_end_a_spell(terms, driest, crop_starts, stage, day))
+  }
+
+  run = dry_runs.ending_before(driest, day + 1, terms.rains.wet_mm)
+  terms.crop.stages.filter(stage => crop_starts.any(start => ends_a_spell(stage, start, day, run)))
+}
+
+fn find_possible(season: Season, driest: [Mm], crop_starts: [Size], window: Window) -> Possible? {
+  spec terms = season.terms
+  spec found = if result is some(own) {
+    epoch_day(own.date) - epoch_day(season.first)
+  } else {
+    window.end
+  }
+
+  // It's the window's first day that may end a spell, if there is one.
+  claim every day in window.first..found {
+    every stage in terms.crop.stages { not may_end_a_spell(terms, driest, crop_starts, stage, day) }
+  }
+
+  claim if result is not none {
+    window.first <= found < window.end and any stage in terms.crop.stages {
+      may_end_a_spell(terms, driest, crop_starts, stage, found)
+    }
+  }
+
+  for day in window.first..window.end {
+    stages = stages_at_risk(season.terms, driest, crop_starts, day)
     if not stages.is_empty() {
       return Possible { date: season.date(day), stages: stages.map(stage => stage.name) }
     }
@@ -223,4 +270,51 @@ proof fn the_search_finds_the_first_day(
     without_rain(evidence, window.first, sooner).amounts(),
     without_rain(evidence, window.first, later).amounts(),
   )
+}
+
+// Whatever falls, and whatever fell on the missing days, a plot that isn't affected yet completes a
+// dry spell in the window only if it has a possible date, and not before that.
+pub proof fn no_dry_spell_ends_before_the_possible_date(
+  plot: Plot,
+  evidence: Evidence,
+  ahead: Span,
+  truth: [Mm],
+  rains_start: Size?,
+  crop_start: Size,
+  stage: Stage,
+  day: Size,
+) {
+  spec terms = plot.season.terms
+  spec when = epoch_day(plot.season.first) + day
+
+  require terms.days_needed() <= evidence.days.size, could_be(evidence.amounts(), truth)
+  require terms.rains.is_start(truth, rains_start),
+    terms.crop_start(rains_start) == some(crop_start)
+  require terms.crop.stages.has(stage), epoch_day(ahead.first) <= when <= epoch_day(ahead.last)
+  require completes_a_spell(truth, terms.rains.wet_mm, stage, crop_start, day)
+
+  claim if findings.assess(plot.season, evidence) returns found
+      and found.verdict is not :affected
+      and warning(plot, found, evidence, ahead) returns warned {
+    warned is some(own) and own.possible is some(possible) and epoch_day(possible.date) <= when
+  }
+
+  // The plot has a dry spell, so it can't have been called unaffected.
+  prove terms.is_affected(truth, rains_start)
+  verdicts.missing_days_cannot_change_a_definite_verdict(
+    terms,
+    evidence.amounts(),
+    truth,
+    rains_start,
+  )
+
+  // Its true start is among those tried, and its dry days are dry in the driest extreme too.
+  rain = extremes(evidence.amounts())
+  extremes_surround_the_truth(evidence.amounts(), truth)
+  onset.the_true_start_is_possible(terms.rains, rain, truth, rains_start)
+  prove completes_a_spell(rain.driest, terms.rains.wet_mm, stage, crop_start, day)
+  if findings.assess(plot.season, evidence) returns found {
+    prove found.crop_starts.days.has(crop_start)
+    prove may_end_a_spell(terms, rain.driest, found.crop_starts.days, stage, day)
+  }
 }
