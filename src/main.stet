@@ -122,6 +122,11 @@ fn run(options: Options) {
     last plots.parse returned all and is_permutation(found.entries.map(entry => entry.plot), all)
   }
 
+  // It has warnings just when they're asked for, and they're its own.
+  claim before publish(found, warned, _) {
+    if options.warn is some(days) { warned == some(found.warnings(days)) } else { warned is none }
+  }
+
   // It's made with the lender's gauges, and stops at --through.
   claim before Report.new(_, _, permitted, until) {
     last definitions.parse returned given

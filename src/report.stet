@@ -5,7 +5,7 @@ import ./definitions { Gauges }
 import ./evidence { Evidence, Fetched }
 import ./findings { Finding }
 import ./plots { Plot }
-import ./spans
+import ./spans { Span }
 import ./verdicts { Verdict }
 import ./warnings { Warning }
 
@@ -60,12 +60,24 @@ pub type WarnDays = Int where 1 <= it <= 30
 // The warnings for the days up to `through`, most urgent first.
 pub data Warnings { through: Date, listed: List<Warning> }
 
-pub fn Report.warnings(self, days: WarnDays) -> Warnings {
-  ahead = spans.after(@through, days)
-  var listed = @entries.filter_map(entry => {
-    warnings.warning(entry.plot, entry.finding, @evidence(entry.plot), ahead)
-  })
+fn Report.warning(self, entry: Entry, ahead: Span) -> Warning? {
+  warnings.warning(entry.plot, entry.finding, @evidence(entry.plot), ahead)
+}
 
+pub fn Report.warnings(self, days: WarnDays) -> Warnings {
+  // It has each plot's warning, from its own finding and evidence, and no others.
+  spec window = spans.after(@through, days)
+  claim result.through == window.last
+  claim every entry in @entries {
+    if @warning(entry, window) is some(own) { result.listed.has(own) }
+  }
+
+  claim every own in result.listed {
+    any entry in @entries { @warning(entry, window) == some(own) }
+  }
+
+  ahead = spans.after(@through, days)
+  var listed = @entries.filter_map(entry => @warning(entry, ahead))
   listed.sort_by(warning => warning.rank())
   Warnings { through: ahead.last, listed }
 }
@@ -93,6 +105,8 @@ fn warning_line(warning: Warning) -> Text {
 }
 
 fn warnings_section(warned: Warnings?) -> Text {
+  claim if warned is none { result.is_empty() }
+
   Warnings { through, listed } = warned else return ""
   noun = if listed.size == 1 { "warning" } else { "warnings" }
   var text = "\n{listed.size} {noun} through {through}\n"

@@ -24,6 +24,16 @@ pub data Warning { id: Text, crop: Text, due: Due?, possible: Possible?, dry_day
 
 // `ahead` has the days to warn of, and begins on the day after the evidence stops.
 pub fn warning(plot: Plot, finding: Finding, evidence: Evidence, ahead: Span) -> Warning? {
+  claim if result is some(own) {
+    finding.verdict is :uncertain and own.id == plot.id and own.crop == plot.crop
+  }
+
+  claim if result is some(own) {
+    driest = extremes(evidence.amounts()).driest
+    own.possible
+      == find_possible(plot.season, driest, finding.crop_starts.days, plot.season.window(ahead))
+  }
+
   if finding.verdict is not :uncertain { return none }
   window = plot.season.window(ahead)
   rain = extremes(evidence.amounts())
