@@ -61,6 +61,9 @@ pub type WarnDays = Int where 1 <= it <= 30
 pub data Warnings { through: Date, listed: List<Warning> }
 
 fn Report.warning(self, entry: Entry, ahead: Span) -> Warning? {
+  spec own_evidence = @fetched.evidence(entry.plot, @gauges, @through)
+  claim result == warnings.warning(entry.plot, entry.finding, own_evidence, ahead)
+
   warnings.warning(entry.plot, entry.finding, @evidence(entry.plot), ahead)
 }
 
