@@ -47,6 +47,34 @@ clears it.
 | 2 | An input or a setting is wrong. Nothing was fetched. |
 | 3 | The report couldn't be saved or printed. |
 
+## Warnings
+
+In mid-season, most plots are too early to call. `--warn DAYS`, from 1 to 30, says which uncertain
+plots could become affected in that many days after `--through`:
+
+    tmp/main example/plots.csv --definitions example/definitions.json --through 2026-12-06 --warn 3 --out tmp/warned
+
+Between the affected and the uncertain plots, it prints:
+
+    2 warnings through 2026-12-09
+      KTI-014 (maize): affected on 2026-12-08 if no rain falls: at least 8 dry days in a row in flowering (on preliminary readings)
+      MKS-002 (maize): may complete a dry spell in flowering on 2026-12-08
+
+**A warning isn't a weather forecast.** It says what would follow if no rain fell, and nothing of how
+likely that is. A plot is listed, soonest first, if it has either of these dates in those days:
+
+- **Due** ("affected on"): the first day through which a run would call it affected, if each day until
+  then had a final 0 mm. Failed rains count too. Days that are missing now stay missing. The reason and
+  the mark are those that that run would give.
+- **Possible** ("may complete"): the first day that could end a dry spell, with the missing days in
+  mind. Above, the satellite missed MKS-002's last six days. If a plot has both dates, this one is
+  printed only if it's earlier.
+
+The folder also gets **warnings.csv**, in the same order, with the columns `plot`, `crop`, `due`,
+`reason`, `rests_on_preliminary`, `possible`, `stages` and `dry_days_now`. The last is the dry run that
+ends on `--through`, in any stage or none, and no further back than the plot's evidence. Where days are
+missing, it's a range, such as `0 to 6`.
+
 ## The plots
 
 A CSV file like [example/plots.csv](example/plots.csv), with the columns `plot`, `latitude`,
@@ -135,6 +163,20 @@ Proved of the report:
   repeats it if it fetches all of the plot's days. That supposes that the final readings that a source
   has given for a day stay just as they are. Printing the mark is only tested.
 
+Proved of a warning:
+
+- If each day after `--through` has a final 0 mm, and earlier days stay as they are, a plot that isn't
+  affected yet becomes so on exactly its due date, with the warning's reason and mark. With no due
+  date, it doesn't become affected in those days.
+- Whatever falls, and whatever fell on its missing days, a plot that isn't affected yet completes no
+  dry spell in those days before its possible date, or at all if it has none. That supposes that its
+  measured days stand. Nor is that date needlessly early: for some possible day 1, it ends enough days
+  inside a stage that weren't measured wet.
+- Only uncertain plots are warned of. The list has each one's warning, from its own evidence, for just
+  the days that were asked for. A plot's finding still depends only on the readings that were fetched.
+  That `--warn` changes no request, exit code or other sheet is only tested. So are the warnings' order,
+  the names of their stages, `dry_days_now`, and their lines and rows.
+
 Apart from working out a verdict, it isn't proved that nothing crashes, and these say nothing of a
 run that does. The limits on inputs, such as that a stage's days are in order, are checked as they're
 read.
@@ -149,5 +191,7 @@ the rows to the files, and the exit codes.
 
 Verdicts are compared with a model that fills the gaps with every mix of dry, wet and stormy days.
 Whole reports are compared with another model, on random seasons with gaps, revised readings and
-outages. The command is also run against failing services and disks, to test that a report is whole or
-absent. In one trial, 100,000 plots took 7 seconds and 150 MB of memory, and their evidence was 640 MB.
+outages. So are their warnings, whose due dates are also compared with later runs that had no rain. The
+command is also run against failing services and disks, to test that a report is whole or absent. In
+one trial, 100,000 plots took 7 seconds and 150 MB of memory, and their evidence was 640 MB. At five
+dates in a season, `--warn 30` added 1 to 3 seconds, and up to 40 MB.
