@@ -251,9 +251,7 @@ pub proof fn a_plot_becomes_affected_on_exactly_its_due_date(
   // Rainless days only fill gaps, so a definite verdict stays.
   prove only_fills_gaps(now.amounts(), later.amounts())
   verdicts.filling_gaps_keeps_a_definite_verdict(season.terms, now.amounts(), later.amounts())
-  if end <= window.first {
-    prove later.amounts() == now.amounts()
-  } else {
+  if end > window.first {
     // The later run has the amounts that the search supposed for that day.
     supposed = without_rain(now, window.first, end - 1)
     prove later.amounts() == supposed.amounts()
