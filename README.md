@@ -172,10 +172,11 @@ Proved of a warning:
   dry spell in those days before its possible date, or at all if it has none. That supposes that its
   measured days stand. Nor is that date needlessly early: for some possible day 1, it ends enough days
   inside a stage that weren't measured wet.
-- Only uncertain plots are warned of. The list has each one's warning, from its own evidence, for just
-  the days that were asked for. A plot's finding still depends only on the readings that were fetched.
-  That `--warn` changes no request, exit code or other sheet is only tested. So are the warnings' order,
-  the names of their stages, `dry_days_now`, and their lines and rows.
+- Only an uncertain plot gets a warning. It comes from that plot's own evidence, its dates are in the
+  days that were asked for, and none is left off the list. With or without `--warn`, a plot's verdict
+  and evidence come from just the readings that were fetched. That it changes no request or exit code
+  is only tested. So are the warnings' order, that none is listed twice, the names of their stages,
+  `dry_days_now`, and their lines and rows.
 
 Apart from working out a verdict, it isn't proved that nothing crashes, and these say nothing of a
 run that does. The limits on inputs, such as that a stage's days are in order, are checked as they're

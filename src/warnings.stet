@@ -28,6 +28,10 @@ pub fn warning(plot: Plot, finding: Finding, evidence: Evidence, ahead: Span) ->
     finding.verdict is :uncertain and own.id == plot.id and own.crop == plot.crop
   }
 
+  // Neither date is outside the days that were asked for.
+  claim if result is some(own) and own.due is some(soon) { ahead.has(soon.date) }
+  claim if result is some(own) and own.possible is some(soon) { ahead.has(soon.date) }
+
   claim if result is some(own) {
     driest = extremes(evidence.amounts()).driest
     own.possible
