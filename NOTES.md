@@ -1,7 +1,8 @@
 # Notes
 
 ## Open questions
-None.
+1. May a plot name a gauge beyond `max_km`? The ticket says to try the named gauge first, but rule 5 allows only near ones. For now that's a bad row, so that the officer learns that the choice can't be followed.
+2. May a plot name a gauge if its `use_gauges` is `no`? Rule 5 allows it none, and either cell could be the mistake. For now that's a bad row too.
 
 ## Rules that must always hold
 1. A day without data is never counted as dry or as wet.
@@ -17,19 +18,24 @@ None.
 11. If no rain falls and earlier readings stay as they are, a plot becomes affected on exactly its warning's due date.
 12. Whatever falls, and whatever fell on its missing days, a plot that isn't already affected completes no dry spell in the window of `--warn` before its possible date, or at all if it has none. That supposes that its measured days stand.
 13. Asking for warnings changes no verdict, evidence, request or exit code.
+14. A plot that names no gauge tries its gauges nearest first. It gets the same verdict, evidence and warning whether its `preferred_gauge` is blank or the file has no such column.
+15. One plot's choice of gauge never changes another plot's verdict or evidence.
 
 ## Other rules
 - The services are the two small APIs that README.md defines, with no sign-in. A real provider needs an adapter, or a change to src/satellite.stet and src/gauges.stet.
 - The lender chooses whether each crop's stages count from planting or from the rains. Counted from the rains, failed rains make a plot affected, but seed that sprouted in a false start and died isn't noticed. Counted from planting, the start of the rains is reported and doesn't decide the verdict.
 - Of a dry run that crosses a stage's edge, only the days inside the stage count. Stages may overlap, so the lender can add one that spans two.
-- A final reading replaces only its own source's preliminary ones, and gauges only fill gaps. So the satellite's preliminary reading comes before a gauge's final one, and a nearer gauge's before a farther one's.
+- A final reading replaces only its own source's preliminary ones, and gauges only fill gaps. So the satellite's preliminary reading comes before a gauge's final one, the named gauge's before any other's, and among the others a nearer one's before a farther one's.
+- Naming a gauge changes no request, nor their order. A plot's other gauges are still asked about all of its gaps.
+- A bad `preferred_gauge` cell gets one message, for the first of these that applies: the gauge isn't defined, `use_gauges` is `no`, or the gauge is too far.
+- A gauge whose id in the definitions begins or ends with a space can't be named, since those are dropped from the cell.
 - A definite verdict may rest on preliminary readings, so that help can be early. It's marked if it would be uncertain without them.
 - Days after `--through` are treated as missing. So a plot can be affected in mid-season, but is unaffected only once the days to come can't make a dry spell. `--through` can't be after yesterday in Kenya.
 - If a crop's day 1 is in doubt, every possible day 1 has to give the same definite verdict by itself. That can leave a plot uncertain even though no filling of its gaps would change its verdict, and can make a reported range wider than it need be. The owner wants that caution, and no slower search.
 - Amounts are rounded down to a millionth of a millimetre. The total that starts the rains allows for that, so it's met if it's short by less than a millionth for each day. An amount below 0 or above 2,000 mm is no data.
 - A final reading with no usable amount withdraws the preliminary one.
 - A day whose satellite readings disagree causes no request to a gauge.
-- A plot on the edge of a square belongs to the square to its north or east. Of gauges at the same distance, the first by id is preferred.
+- A plot on the edge of a square belongs to the square to its north or east. Of gauges at the same distance, the first by id counts as nearer.
 - The `use_gauges` column is required just when the file has other columns beyond the five, and the definitions have gauges. If a file is accepted without it, every plot may use the permitted gauges. A blank cell in that column is refused.
 - One bad or repeated row refuses the whole plots file, and each is named. So do two columns with the same name, even ignored ones. An unknown name in the definitions is refused too.
 - A row with a line break is named as `a cell has a line break, on line N`, where N is its first line, and its cells aren't checked. If it's also invalid CSV, as with an unclosed quote or a CR outside quotes, that's named too. If the header's columns are wrong, rows are checked only for those two faults.
