@@ -7,7 +7,7 @@ import server/scenarios {
   write_file,
 }
 import ./model { Farm, Outcome, Warned, World, date_of }
-import ./samples { date, definitions_json, plots_header }
+import ./samples { date, definitions_json, definitions_with_gauge, plots_header }
 
 with scenarios
 
@@ -134,9 +134,13 @@ test "a dry spell is reported on the day that it becomes one" {
   })
 }
 
+fn permit_no_gauges() {
+  write_file("rules.json", definitions_json.cut_text(",\n  \"gauges\"").0 + "\}")
+}
+
 test "no gauge is asked unless the definitions permit it" {
   with_services(() => {
-    write_file("rules.json", definitions_json.cut_text(",\n  \"gauges\"").0 + "\}")
+    permit_no_gauges()
     expect run_command(command).stdout.contains("3 uncertain") and Peers.asked.size == 1
   })
 }
@@ -417,10 +421,7 @@ OneDayServices is Peers {
   }
 }
 
-fn permit_a_farther_gauge() {
-  far = `"far": {"latitude": -1.60, "longitude": 37.24}`
-  write_file("rules.json", definitions_json.replace(`"kitui"`, "{far}, \"kitui\""))
-}
+fn permit_a_farther_gauge() { write_file("rules.json", definitions_with_gauge("far")) }
 
 // That day's cells, the plot's line in the list, and its missing, gauge and preliminary days.
 data Decided { day: Text, line: Text, counts: Text }
@@ -507,6 +508,47 @@ test "a verdict is marked if a nearer gauge's reading may be late" with Peers = 
   with_services(() => {
     permit_a_farther_gauge()
     expect decided() == marked_from("far at 3.3 km")
+  })
+}
+
+// ## A preferred gauge
+// Plots A, B and so on are beans in one place, 1.6 km from katumani and 3.3 km from valley.
+
+const choice_columns = "use_gauges,preferred_gauge"
+
+// Takes the headings after the first five, and each plot's cells under them.
+fn write_choices(columns: Str, rows: [Str]) {
+  var text = "plot,latitude,longitude,crop,planted,{columns}\n"
+  for at, cells in rows {
+    text.add("{Char("ABCD"[at])},-1.57,37.24,beans,2026-10-05,{cells}\n")
+  }
+
+  write_file("plots.csv", text)
+  write_file("rules.json", definitions_with_gauge("valley"))
+}
+
+test "a gauge that isn't defined is refused before anything is fetched" {
+  with_services(() => {
+    write_choices(choice_columns, ["yes,valey"])
+    expect run_command(command)
+      == refusal(`in the plots, preferred_gauge: "valey" isn't defined, on line 2`)
+
+    write_choices("use_gauges,Preferred Gauge", ["yes,valley", "yes,Valley"])
+    expect run_command(command)
+      == refusal(`in the plots, preferred_gauge: "Valley" isn't defined, on line 3`)
+
+    write_choices("preferred_gauge", ["", "valley"])
+    permit_no_gauges()
+    expect run_command(command)
+      == refusal(`in the plots, preferred_gauge: "valley" isn't defined, on line 3`)
+    expect Peers.asked.is_empty()
+  })
+}
+
+test "plots with and without a preferred gauge are accepted together" {
+  scenarios.run(main, autostart: false, () => {
+    write_choices(choice_columns, ["yes, valley ", "yes,", "yes,katumani", "no,"])
+    expect run_command(command) == refusal("SATELLITE_URL isn't set")
   })
 }
 

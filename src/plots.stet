@@ -1,7 +1,7 @@
 // Reads the lender's plots from CSV.
 import csv
 import time { Date }
-import ./definitions { Definitions, Season }
+import ./definitions { Definitions, Gauges, Season }
 import ./places { Latitude, Location, Longitude }
 import ./raw_rows { RawRow }
 
@@ -11,6 +11,7 @@ pub data Plot {
   crop: Text,
   planted: Date,
   may_use_gauges: Bool,
+  preferred_gauge: Text?,
   season: Season,
 }
 
@@ -26,17 +27,36 @@ data Row {
   crop: Text,
   planted: Date,
   use_gauges: Answer = :yes,
+  preferred_gauge: Text?,
 }
 
 Row is csv.Csv
 
 const required_columns: List<Text> = ["plot", "latitude", "longitude", "crop", "planted"]
+const optional_columns: [Str] = ["use_gauges", "preferred_gauge"]
 
 const no_permission_column = "there's no column named use_gauges, which is needed if there are other columns, in case it's misspelled"
 
 type PlotId = Text where not it.is_empty(), "can't be blank"
 
 data BadRow { reason: Text }
+
+// A gauge that the plot can't use is refused, or an officer would think that it had been tried.
+fn Row.check_preferred_gauge(self, location: Location, gauges: Gauges?) {
+  id = @preferred_gauge else return
+  cell = "preferred_gauge: \"{id}\""
+  undefined = BadRow { reason: "{cell} isn't defined" }
+  rule = gauges else fail undefined
+  place = rule.permitted.get(id) else fail undefined
+  if @use_gauges is :no {
+    fail BadRow { reason: "{cell} can't be used, since use_gauges is no" }
+  }
+
+  is_near = location.km_to(place) <= rule.max_km
+  if not is_near {
+    fail BadRow { reason: "{cell} is more than {rule.max_km} km away (max_km)" }
+  }
+}
 
 fn Row.to_plot(self, rules: Definitions) -> Plot {
   // A plot has its own row's place and permission, and is judged by its own crop and planting date.
@@ -59,12 +79,14 @@ fn Row.to_plot(self, rules: Definitions) -> Plot {
     fail BadRow { reason: "the location is outside the area" }
   }
 
+  @check_preferred_gauge(location, rules.gauges)
   Plot {
     id: @plot,
     location,
     crop: @crop,
     planted: @planted,
     may_use_gauges: @use_gauges is :yes,
+    preferred_gauge: @preferred_gauge,
     season: rules.season(crop, @planted),
   }
 }
@@ -100,7 +122,7 @@ fn open(text: Str, rules: Definitions) -> csv.LineReader {
 fn decode(edit reader: csv.LineReader, line: Str) -> Row {
   match reader.add_line(line) {
     :row =>
-      reader.decode<Row>(csv.RecordOptions { allow_missing: ["use_gauges"], trim_cells: true })
+      reader.decode<Row>(csv.RecordOptions { allow_missing: optional_columns, trim_cells: true })
     :invalid(kind) => fail BadRow { reason: "{kind.message()}" }
     :need_input => panic("the line is a whole row")
   }

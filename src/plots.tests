@@ -1,4 +1,4 @@
-import ./samples { date, definitions_json }
+import ./samples { date, definitions_json, definitions_with_gauge }
 
 const header = "plot,latitude,longitude,crop,planted"
 
@@ -72,6 +72,56 @@ test "a file of the wrong shape is refused" {
   expect problems_in("").size == 5
   expect problems_in("{header}\na,0,37")
     == ["a row has a different number of cells than the header, on line 2"]
+}
+
+// ## A preferred gauge
+
+const choice_header = "{header},use_gauges,preferred_gauge"
+
+test "a plot names one gauge or none, and spaces around it are ignored" {
+  id = each("valley", "Upper Valley", "007", "none", "null", "NA")
+  var text = "{header},use_gauges,{each("preferred_gauge", " Preferred Gauge ")}\n"
+  cells: List<Text> = [id, " {id} ", "\" {id} \"", "", "  ", `""`, `" "`]
+  for at, cell in cells { text.add("p{at},-1.57,37.24,beans,2026-10-05,yes,{cell}\n") }
+  plots = parse(text, definitions.parse(definitions_with_gauge(id)))
+  expect plots[..3].all(plot => plot.preferred_gauge == some(id))
+  expect plots[3..].all(plot => plot.preferred_gauge is none)
+  expect parsed("{header}\na,0,37,maize,2026-10-10")[0].preferred_gauge is none
+}
+
+test "every row that names a gauge that it can't use is reported" {
+  // The last two plots are 9.996 and 10.008 km from katumani.
+  text = """
+    {choice_header}
+    a,-1.57,37.24,beans,2026-10-05,yes,"katumani,kitui"
+    b,-1.57,37.24,beans,2026-10-05,no,valey
+    c,-1.57,37.24,beans,2026-10-05,no,katumani
+    d,-1.57,37.24,beans,2026-10-05,no,kitui
+    e,-1.57,37.24,beans,2026-10-05,yes,kitui
+    f,-1.4931,37.233,beans,2026-10-05,yes,katumani
+    g,-1.4930,37.233,beans,2026-10-05,yes,katumani
+    """
+  expect problems_in(text) == [
+    `preferred_gauge: "katumani,kitui" isn't defined, on line 2`,
+    `preferred_gauge: "valey" isn't defined, on line 3`,
+    `preferred_gauge: "katumani" can't be used, since use_gauges is no, on line 4`,
+    `preferred_gauge: "kitui" can't be used, since use_gauges is no, on line 5`,
+    `preferred_gauge: "kitui" is more than 10 km away (max_km), on line 6`,
+    `preferred_gauge: "katumani" is more than 10 km away (max_km), on line 8`,
+  ]
+}
+
+test "a gauge at exactly max_km can be named" {
+  rules = definitions.parse(definitions_json.replace(`"max_km": 10`, `"max_km": 0`))
+  expect parse("{choice_header}\na,-1.583,37.233,beans,2026-10-05,yes,katumani", rules).size == 1
+}
+
+test "preferred_gauge needs use_gauges beside it, like any other column" {
+  text = "{header},preferred_gauge\na,-1.57,37.24,beans,2026-10-05,"
+  expect problems_in(text + each("", "katumani")) == [no_permission_column]
+
+  no_gauges = Definitions { ..definitions.parse(definitions_json), gauges: none }
+  expect parse(text, no_gauges).size == 1
 }
 
 // ## A plot for each line
