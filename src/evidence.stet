@@ -73,6 +73,18 @@ pub fn near_gauges(plot: Plot, gauges: Gauges?) -> List<NearGauge> {
   found
 }
 
+// Returns a plot's gauges in the order that they're tried: the one that it names, and then the
+// others, nearest first. Requests are planned from `near_gauges`, so a choice can't change them.
+fn ranked_gauges(plot: Plot, gauges: Gauges?) -> List<NearGauge> {
+  var ranked = near_gauges(plot, gauges)
+  if plot.preferred_gauge is some(id) and ranked.find_where(near => near.id == id) is some(at) {
+    named = ranked.remove(at)
+    ranked.insert(0, named)
+  }
+
+  ranked
+}
+
 // What the services sent. A source that couldn't be fetched has no entry.
 pub data Fetched { squares: Map<Square, Answer>, gauges: Map<Text, Answer> = Map() }
 
@@ -252,15 +264,15 @@ proof fn a_final_day_stands(earlier: Fetched, later: Fetched, sources: [Source],
 // A plot's sources, best first, and each day of its season.
 pub data Evidence { sources: List<Source>, days: List<Day> }
 
-// The satellite comes first, and then the near gauges in their order.
+// The satellite comes first, and then the plot's gauges in their order.
 pub fn sources_of(plot: Plot, gauges: Gauges?) -> List<Source> {
-  spec nearby = near_gauges(plot, gauges)
+  spec nearby = ranked_gauges(plot, gauges)
   claim result.size == 1 + nearby.size
   claim result[0] is :satellite(square) and square == plot.location.square()
   claim every at, near in nearby { result[1 + at] is :gauge(listed) and identical(listed, near) }
 
   var sources: List<Source> = [:satellite(plot.location.square())]
-  for near in near_gauges(plot, gauges) { sources.push(:gauge(near)) }
+  for near in ranked_gauges(plot, gauges) { sources.push(:gauge(near)) }
   sources
 }
 

@@ -55,6 +55,22 @@ test "only permitted gauges within reach are used, nearest first" {
   expect near_gauges(plot(), none).is_empty()
 }
 
+fn order_if_named(id: Str, use_gauges: Str) -> Text {
+  chooser = Plot { ..plot(use_gauges), preferred_gauge: id }
+  ranked_gauges(chooser, gauges()).map(near => near.id).join(", ")
+}
+
+test "the named gauge comes first, and the others keep their order" {
+  expect order_if_named("near a", "yes") == "near a, near b, far"
+  expect order_if_named("near b", "yes") == "near b, near a, far"
+  expect order_if_named("far", "yes") == "far, near a, near b"
+}
+
+test "naming a gauge doesn't bring it within reach, or permit it" {
+  expect order_if_named("too far", "yes") == "near a, near b, far"
+  expect order_if_named("far", "no") == ""
+}
+
 test "a day comes from the satellite, or else from the nearest gauge that has it" {
   expect first_days(all_up())
     == [from_source(0, 0), from_source(1, 10), from_source(3, 20), :no_data, :to_come]

@@ -396,8 +396,14 @@ test "the rains start just when the amounts as sent have the total" (
 
 const deciding_day = "2026-11-13"
 
-// Each source's readings for that day, such as "preliminary 12, final null".
-shared type OneDayServices { satellite: Text = "", katumani: Text = "final 0" }
+// Each source's readings for that day, such as "preliminary 12, final null". Requests to the
+// gauge `down` fail.
+shared type OneDayServices {
+  satellite: Text = "",
+  katumani: Text = "final 0",
+  farther: Text = "final 0",
+  down: Text = "",
+}
 
 fn on_deciding_day(sent: Str) -> List<Text> {
   sent.split(',').filter_map(one => {
@@ -410,7 +416,8 @@ OneDayServices is Peers {
   fn respond(edit self, request: PeerRequest) -> FakeResponse {
     [subject, first, last] = request.query.values() else return FakeResponse { status: 400 }
     if request.peer == "gauges" {
-      own = on_deciding_day(if subject == "katumani" { @katumani } else { "final 0" })
+      if subject == @down { return FakeResponse { status: 503 } }
+      own = on_deciding_day(if subject == "katumani" { @katumani } else { @farther })
       return FakeResponse { body: "\{\"readings\": [{own.join(",")}]\}" }
     }
 
@@ -550,6 +557,59 @@ test "plots with and without a preferred gauge are accepted together" {
     write_choices(choice_columns, ["yes, valley ", "yes,", "yes,katumani", "no,"])
     expect run_command(command) == refusal("SATELLITE_URL isn't set")
   })
+}
+
+// A plot's printed reason, and its cells from "day" to "status" for the deciding day.
+data Told { reason: Text, day: Text }
+
+const spell = "7 dry days in a row in flowering"
+const marked_spell = "7 dry days in a row in flowering (on preliminary readings)"
+
+const wet_at_katumani = Told {
+  reason: "no dry spell in any stage",
+  day: "wet,5.00,gauge katumani at 1.6 km,final",
+}
+
+// A names valley, B's cell is blank, and the satellite misses the deciding day.
+fn expect_told(a: Told, b: Told, exit_code: Int = 0) {
+  write_choices(choice_columns, ["yes,valley", "yes,"])
+  run = run_command(command)
+  expect run.exit_code == exit_code
+  days = read_file("report/days.csv") else panic("the file wasn't saved")
+  for (id, told) in [("A", a), ("B", b)] {
+    expect run.stdout.lines().has("  {id} (beans): {told.reason}")
+    expect days.lines().has("{id},{deciding_day},{told.day},flowering")
+  }
+}
+
+test "the named gauge's reading beats a nearer gauge's final one"
+    with Peers = OneDayServices { satellite: "final null", katumani: "final 5" } {
+  (status, reason) = each(("final", spell), ("preliminary", marked_spell))
+  Peers.farther = "{status} 0"
+  a = Told { reason, day: "dry,0.00,gauge valley at 3.3 km,{status}" }
+  with_services(() => expect_told(a, wet_at_katumani))
+}
+
+test "another gauge fills a day that the named one missed, and is marked if that may be late"
+    with Peers = OneDayServices { satellite: "final null" } {
+  (valley, status, reason) = each(("", "preliminary", marked_spell), ("final null", "final", spell))
+  Peers.farther = valley
+  a = Told { reason, day: "dry,0.00,gauge katumani at 1.6 km,{status}" }
+  b = Told { reason: spell, day: "dry,0.00,gauge katumani at 1.6 km,final" }
+  with_services(() => expect_told(a, b))
+}
+
+test "no gauge stands in for the named one if its readings disagree"
+    with Peers = OneDayServices { satellite: "final null", katumani: "final 5" } {
+  Peers.farther = "final 0, final 5"
+  a = Told { reason: "may have had a dry spell in flowering", day: "no data,,," }
+  with_services(() => expect_told(a, wet_at_katumani))
+}
+
+test "no gauge stands in for the named one if its request fails"
+    with Peers = OneDayServices { satellite: "final null", katumani: "final 5", down: "valley" } {
+  a = Told { reason: "may have had a dry spell in flowering", day: "not fetched,,," }
+  with_services(() => expect_told(a, wet_at_katumani, exit_code: 1))
 }
 
 // ## Warnings
