@@ -1,5 +1,5 @@
 import ./readings { Reading, Settled }
-import ./samples { date, example_rules, plots_of }
+import ./samples { date, definitions_with_gauge, example_rules, plots_of }
 
 // Plans through 9 October, for a satellite that missed some days of that month, and sent readings
 // that disagree for others.
@@ -41,6 +41,15 @@ test "a gauge that two plots share is asked about the gaps of both" {
 
   expect plan(plots, example_rules().gauges, fetched, asked.last).map((_, span) => span.text())
     == ["2026-10-02 to 2026-10-07"]
+}
+
+test "naming a gauge doesn't move its request ahead of others" {
+  var plots = plots_of("a,-1.57,37.24,maize,2026-10-05,yes")
+  plots[0].preferred_gauge = "valley"
+  asked = Span { first: date("2026-10-01"), last: date("2026-10-09") }
+  squares = Map.of(plots, plot => (plot.location.square(), Answer { asked, history: Map() }))
+  rules = definitions.parse(definitions_with_gauge("valley"))
+  expect plan(plots, rules.gauges, Fetched { squares }, asked.last).keys() == ["katumani", "valley"]
 }
 
 test "a gauge that fails is left out, and the others are kept" {

@@ -559,6 +559,18 @@ test "plots with and without a preferred gauge are accepted together" {
   })
 }
 
+test "naming a gauge changes no request" {
+  with_services(() => {
+    write_choices(choice_columns, ["yes,", "yes,"])
+    expect run_command(command.replace("report", "plain")).exit_code == 0
+    asked = replace(edit Peers.asked, [])
+
+    write_choices(choice_columns, ["yes,valley", "yes,"])
+    expect run_command(command).exit_code == 0
+    expect Peers.asked.sorted() == asked.sorted() and asked.size == 3
+  })
+}
+
 // A plot's printed reason, and its cells from "day" to "status" for the deciding day.
 data Told { reason: Text, day: Text }
 
@@ -934,7 +946,8 @@ fn expect_true_of(outcome: Outcome, listed: [Text], days: [List<Text>]) {
 
 fn write_inputs(world: World) {
   write_file("rules.json", model.definitions_json)
-  write_file("plots.csv", "{plots_header}\n{world.farms.map(farm => farm.csv_row()).join("\n")}")
+  rows = world.farms.map(farm => farm.csv_row())
+  write_file("plots.csv", "{plots_header},preferred_gauge\n{rows.join("\n")}")
 }
 
 fn command_through(day: Int) -> Text { command.replace("2026-12-31", "{date_of(day)}") }
@@ -1072,6 +1085,39 @@ test "with no rain, later runs call a plot affected on its due date, as it was w
       expect due.map(row => "{row[0]}|{row[3]}|{row[4]}").sorted()
         == newly.map(row => "{row[0]}|{row[2]}|{row[3]}").sorted()
       affected.append(newly.map(row => row[0]))
+    }
+  })
+}
+
+// Returns a farm's rows from all three sheets.
+fn rows_about(farm: Farm, folder: Str) -> List<Text> {
+  ["plots", "days", "warnings"]
+    .flat_map(sheet => rows_of("{folder}/{sheet}.csv"))
+    .filter(row => row.starts_with("{farm.id}|"))
+}
+
+test "in a random season, a plot's rows depend on no choice of gauge but its own" (seed: u64)
+    with Peers = ModelServices {} {
+  set_time_limit(120s)
+  (world, days) = world_in_season(seed)
+  Peers.sent = world.sent
+  Peers.down = world.down
+  warn = "{command_through(world.through)} --warn {days}"
+  with_services(() => {
+    write_inputs(world)
+    _ = run_command(warn)
+
+    var only_first = copy world
+    for edit farm in only_first.farms[1..] { farm.preferred_gauge = "" }
+    write_inputs(only_first)
+    _ = run_command(warn.replace("report", "only_first"))
+    expect rows_about(world.farms[0], "only_first") == rows_about(world.farms[0], "report")
+
+    rows = world.farms.map(farm => copy farm.csv_row().cut_last(',').0)
+    write_file("plots.csv", "{plots_header}\n{rows.join("\n")}")
+    _ = run_command(warn.replace("report", "no_column"))
+    for farm in world.farms.filter(one => one.preferred_gauge.is_empty()) {
+      expect rows_about(farm, "no_column") == rows_about(farm, "report")
     }
   })
 }

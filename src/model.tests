@@ -36,21 +36,45 @@ pub const definitions_json = `
 
 table Village | latitude: Str | square: Str {
   lower       | "0.01"        | "0.025:37.025"
+  between     | "0.03"        | "0.025:37.025"
   upper       | "0.09"        | "0.075:37.025"
 }
 
-// Each source's id and its name in the evidence, best first. One gauge is too far from each
-// village.
+// Each source's id and its name in the evidence, with the gauges nearest first. One gauge is too
+// far from the lower village, and one from the upper.
 fn Village.sources(self) -> List<(Text, Text)> {
   satellite: (Text, Text) = (@square, "satellite {@square}")
   match self {
     :lower => [satellite, ("middle", "gauge middle at 1.1 km"), ("south", "gauge south at 4.4 km")]
+    :between => [
+      satellite,
+      ("middle", "gauge middle at 1.1 km"),
+      ("south", "gauge south at 6.7 km"),
+      ("north", "gauge north at 8.9 km"),
+    ]
     :upper => [satellite, ("north", "gauge north at 2.2 km"), ("middle", "gauge middle at 7.8 km")]
   }
 }
 
 pub data Sent { source: Text, day: Int, status: Text, mm: Int }
-pub type Farm { pub id: Text, village: Village, crop: Text, planted: Int, use_gauges: Text }
+
+pub type Farm {
+  pub id: Text,
+  village: Village,
+  crop: Text,
+  planted: Int,
+  use_gauges: Text,
+  pub preferred_gauge: Text = "",
+}
+
+// The satellite, then any gauge that the farm names, and then its other gauges.
+fn Farm.sources(self) -> List<(Text, Text)> {
+  all = @village.sources()
+  if @use_gauges == "no" { return [all[0]] }
+  named = all[1..].filter(((id, _)) => id == @preferred_gauge)
+  others = all[1..].filter(((id, _)) => id != @preferred_gauge)
+  all[..1] + named + others
+}
 
 // `down` has the gauges whose requests fail, and "satellite" if that one does.
 pub data World { farms: List<Farm>, sent: List<Sent>, down: List<Text>, through: Int }
@@ -62,13 +86,17 @@ fn some_rain(edit rng: random.Rng) -> Int { pick(edit rng, [0, 1, 2, 10, 20]) }
 pub fn World.new(edit rng: random.Rng) -> World {
   var world = World { farms: [], sent: [], down: [], through: min(rng.below(24), day_count - 1) }
   for number in 0..5 {
-    world.farms.push(Farm {
+    var farm = Farm {
       id: "p{5 - number}",
       village: pick(edit rng, Village.all),
       crop: pick(edit rng, ["beans", "maize"]),
       planted: rng.below(5),
       use_gauges: pick(edit rng, ["yes", "yes", "no"]),
-    })
+    }
+
+    usable = farm.sources()[1..].map(((id, _)) => copy id)
+    farm.preferred_gauge = pick(edit rng, usable + [""])
+    world.farms.push(farm)
   }
 
   for source in [Village.lower.square, Village.upper.square, "south", "middle", "north"] {
@@ -94,7 +122,7 @@ pub fn World.new(edit rng: random.Rng) -> World {
 }
 
 pub fn Farm.csv_row(self) -> Text {
-  "{@id},{@village.latitude},37.01,{@crop},{date_of(@planted)},{@use_gauges}"
+  "{@id},{@village.latitude},37.01,{@crop},{date_of(@planted)},{@use_gauges},{@preferred_gauge}"
 }
 
 // ## The evidence
@@ -106,8 +134,7 @@ pub fn World.seen(self, farm: Farm, day: Int) -> Seen {
   if day > @through { return Seen { cells: "" } }
   if @down.has("satellite") { return Seen { cells: "not fetched|||" } }
   var is_final = true
-  for (source, name) in farm.village.sources()
-      .first_items(if farm.use_gauges == "yes" { 3 } else { 1 }) {
+  for (source, name) in farm.sources() {
     if @down.has(source) { return Seen { cells: "not fetched|||" } }
     all = @sent.filter(one => one.source == source and one.day == day)
     finals = all.filter(one => one.status == "final")
