@@ -76,6 +76,24 @@ pub fn near_gauges(plot: Plot, gauges: Gauges?) -> List<NearGauge> {
 // Returns a plot's gauges in the order that they're tried: the one that it names, and then the
 // others, nearest first. Requests are planned from `near_gauges`, so a choice can't change them.
 fn ranked_gauges(plot: Plot, gauges: Gauges?) -> List<NearGauge> {
+  spec nearby = near_gauges(plot, gauges)
+  claim if plot.preferred_gauge is none { identical(result, nearby) }
+
+  // A choice never lets in a gauge that the plot may not use, or costs it one that it may.
+  claim every near in result { may_fill_gaps(near, plot, gauges) }
+  claim result.size == nearby.size
+
+  // The named gauge comes first. Those that it passed move back one place, and the rest stay.
+  claim every place, chosen in nearby {
+    if plot.preferred_gauge == some(chosen.id) {
+      identical(result[0], chosen) and every other in 0..nearby.size {
+        if other != place {
+          identical(result[if other < place { other + 1 } else { other }], nearby[other])
+        }
+      }
+    }
+  }
+
   var ranked = near_gauges(plot, gauges)
   if plot.preferred_gauge is some(id) and ranked.find_where(near => near.id == id) is some(at) {
     named = ranked.remove(at)
@@ -83,6 +101,14 @@ fn ranked_gauges(plot: Plot, gauges: Gauges?) -> List<NearGauge> {
   }
 
   ranked
+}
+
+// Plots share their requests, so the gauges to ask mustn't depend on any plot's choice.
+pub proof fn a_choice_leaves_the_near_gauges_alone(plot: Plot, choice: Text?, gauges: Gauges?) {
+  claim identical(
+    near_gauges(Plot { ..plot, preferred_gauge: choice }, gauges),
+    near_gauges(plot, gauges),
+  )
 }
 
 // What the services sent. A source that couldn't be fetched has no entry.

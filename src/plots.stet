@@ -2,6 +2,7 @@
 import csv
 import time { Date }
 import ./definitions { Definitions, Gauges, Season }
+import ./evidence
 import ./places { Latitude, Location, Longitude }
 import ./raw_rows { RawRow }
 
@@ -43,6 +44,16 @@ data BadRow { reason: Text }
 
 // A gauge that the plot can't use is refused, or an officer would think that it had been tried.
 fn Row.check_preferred_gauge(self, location: Location, gauges: Gauges?) {
+  claim succeeds
+    == if @preferred_gauge is some(named) {
+      @use_gauges is :yes
+        and gauges is some(given)
+        and given.permitted.get(named) is some(site)
+        and location.km_to(site) <= given.max_km
+    } else {
+      true
+    }
+
   id = @preferred_gauge else return
   cell = "preferred_gauge: \"{id}\""
   undefined = BadRow { reason: "{cell} isn't defined" }
@@ -59,14 +70,23 @@ fn Row.check_preferred_gauge(self, location: Location, gauges: Gauges?) {
 }
 
 fn Row.to_plot(self, rules: Definitions) -> Plot {
-  // A plot has its own row's place and permission, and is judged by its own crop and planting date.
+  // A plot has its own row's place, permission and choice of gauge, and is judged by its own crop
+  // and planting date.
   claim if succeeds {
     result.id == @plot
       and result.location.latitude == @latitude
       and result.location.longitude == @longitude
       and result.may_use_gauges == (@use_gauges is :yes)
+      and result.preferred_gauge == @preferred_gauge
       and rules.crops.get(@crop) is some(crop)
       and result.season == rules.season(crop, @planted)
+  }
+
+  // A choice that's accepted is never ignored: that gauge is the first source after the satellite.
+  claim if succeeds
+      and @preferred_gauge is some(named)
+      and evidence.sources_of(result, rules.gauges) returns sources {
+    sources.get(1) is some(:gauge(first)) and first.id == named
   }
 
   crop = rules.crops.get(@crop) else fail BadRow { reason: "crop: \"{@crop}\" isn't defined" }
