@@ -35,10 +35,10 @@ It prints:
   outgrows a spreadsheet's 1,048,576 rows at about 11,000 plots with 92 days each, as in the example,
   and sooner in a longer season.
 
-A gauge's day is `final` only if its own reading is, and the satellite and every nearer gauge sent a
-final reading with no usable amount. Otherwise it's `preliminary`, and a verdict that needs it is marked
-"(on preliminary readings)". If a service never sends that day, the mark stays for good. A final null
-clears it.
+A gauge's day is `final` only if its own reading is, and the satellite and every gauge that's tried
+before it sent a final reading with no usable amount. Otherwise it's `preliminary`, and a verdict that
+needs it is marked "(on preliminary readings)". If a service never sends that day, the mark stays for
+good. A final null clears it.
 
 | Exit code | Meaning |
 |-|-|
@@ -78,13 +78,37 @@ missing, it's a range, such as `0 to 6`.
 ## The plots
 
 A CSV file like [example/plots.csv](example/plots.csv), with the columns `plot`, `latitude`,
-`longitude`, `crop` and `planted`. The column `use_gauges` is `yes` or `no` for each plot. Other
-columns are ignored. A file can leave out `use_gauges` only if it has no other columns, or the
-definitions have no `gauges`, so that a misspelled heading can't be taken for permission.
+`longitude`, `crop` and `planted`. The column `use_gauges` is `yes` or `no` for each plot, and
+`preferred_gauge` is described below. Other columns are ignored. A file can leave out `use_gauges` only
+if it has just the first five columns, or the definitions have no `gauges`, so that a misspelled
+heading can't be taken for permission.
 
 Each plot has to be on one line. A line break (LF or CR) inside any cell or heading refuses the file,
 even in an ignored column, since two lone `"` ditto marks read as one long note that hides the plots
 between them. Quoted commas, doubled quotes, blank lines and CRLF endings are accepted.
+
+### Naming a plot's gauge
+
+A day that the satellite missed is filled from the plot's gauges, nearest first. In the hills, the
+nearest may be over a ridge, so the optional column `preferred_gauge` can name one that suits it better:
+
+    plot,latitude,longitude,crop,planted,use_gauges,preferred_gauge
+    A,-1.57,37.24,beans,2026-10-05,yes,valley
+    B,-1.57,37.24,beans,2026-10-05,yes,
+
+A cell is blank, or has one gauge's id, spelled exactly as in the definitions. Spaces around it are
+ignored. The heading `Preferred Gauge` works too, but a misspelled one is ignored like any other column.
+
+The named gauge is tried first, and if it missed the day too, the others follow, nearest first. So its
+preliminary reading beats another gauge's final one, and no other stands in if its readings disagree
+or its request fails. days.csv names it like any other gauge, with its true distance.
+
+Naming a gauge only changes the order. One that the plot can't use makes a bad row, and the file is
+refused:
+
+    preferred_gauge: "valey" isn't defined, on line 2
+    preferred_gauge: "katumani" can't be used, since use_gauges is no, on line 3
+    preferred_gauge: "kitui" is more than 10 km away (max_km), on line 4
 
 ## The lender's definitions
 
@@ -137,9 +161,13 @@ Proved of the evidence:
 - Within one source, a final reading replaces preliminary ones in any order. If the readings that
   remain disagree, neither that source nor a later one measures the day. If they all lack an amount,
   the day is a gap.
-- A plot's sources are its satellite square, and then its gauges, nearest first. Those are all the
-  gauges within `max_km` that both the definitions and the plot permit, once each, and no others.
+- A plot's sources are its satellite square, then any gauge that it names, and then its other gauges,
+  nearest first. Whichever it names, its gauges are all those within `max_km` that both the definitions
+  and the plot permit, once each, and no others. A choice is accepted just when it's one of those.
   Working out a square or a distance is only tested.
+- A plot's choice doesn't change which gauges are near it, or their order by distance. It's only tested
+  that the requests, which are planned from those, stay the same, and so do other plots' verdicts,
+  evidence and warnings. So is reading a blank cell, or a file without the column, as no choice.
 - Each day has its own date's amount from one source, the first that has an amount. A source is
   passed over only if it was asked for that date and had a gap. The day is final just when that
   source, and each that was passed over, sent a final reading. A day after `--through` is never
@@ -191,8 +219,8 @@ counts of days, the names of a day's source and stage, the order of plots with t
 the rows to the files, and the exit codes.
 
 Verdicts are compared with a model that fills the gaps with every mix of dry, wet and stormy days.
-Whole reports are compared with another model, on random seasons with gaps, revised readings and
-outages. So are their warnings, whose due dates are also compared with later runs that had no rain. The
-command is also run against failing services and disks, to test that a report is whole or absent. In
-one trial, 100,000 plots took 7 seconds and 150 MB of memory, and their evidence was 640 MB. At five
-dates in a season, `--warn 30` added 1 to 3 seconds, and up to 40 MB.
+Whole reports are compared with another model, on random seasons with gaps, revised readings, outages
+and named gauges. So are their warnings, whose due dates are also compared with later runs that had no
+rain. The command is also run against failing services and disks, to test that a report is whole or
+absent. In one trial, 100,000 plots took 7 seconds and 150 MB of memory, and their evidence was 640 MB.
+At five dates in a season, `--warn 30` added 1 to 3 seconds, and up to 40 MB.
