@@ -149,25 +149,26 @@ Proved of a verdict:
 - Whatever rain fell on a plot's missing days, up to 2,000 mm each, an "affected" or "unaffected"
   verdict would be the same. That includes rain that would move the start of the rains. Filling some
   of those days never changes it, or makes it uncertain.
-- A plot with an amount for every day of its season is never called uncertain.
+- A plot with an amount for every day of its season is never called uncertain. One with gaps may be,
+  even if no rain on those days would change its verdict.
 - A plot is judged by its own crop and planting date, and by the lender's dates and thresholds. Its
   season reaches the end of every stage, however late the rains start, and a record of that season
   always gets a verdict, with no crash.
 - Whichever requests fail, a plot is uncertain, or has the verdict of a run that fetched all of its
-  days. This supposes that a source gives both runs the same reading for a date.
+  days. This supposes that a source gives both runs the same reading for a date. It's only tested that
+  a failed request is noticed, and isn't taken for a reply with no readings.
 
 Proved of the evidence:
 
 - Within one source, a final reading replaces preliminary ones in any order. If the readings that
   remain disagree, neither that source nor a later one measures the day. If they all lack an amount,
   the day is a gap.
-- A plot's sources are its satellite square, then any gauge that it names, and then its other gauges,
-  nearest first. Whichever it names, its gauges are all those within `max_km` that both the definitions
-  and the plot permit, once each, and no others. A choice is accepted just when it's one of those.
-  Working out a square or a distance is only tested.
-- A plot's choice doesn't change which gauges are near it, or their order by distance. It's only tested
-  that the requests, which are planned from those, stay the same, and so do other plots' verdicts,
-  evidence and warnings. So is reading a blank cell, or a file without the column, as no choice.
+- A plot's gauges are all those within `max_km` that both the definitions and the plot permit, and no
+  others. It may name any one of those, and no other. Working out a square or a distance is only tested.
+- Its satellite square is tried first, then any gauge that it names, and then its other gauges, nearest
+  first and once each. Reading a blank cell, or a file without the column, as no choice is only tested.
+- Naming a gauge doesn't change which gauges a plot has. It's only tested that it changes no request,
+  and no other plot's verdict, evidence or warning.
 - Each day has its own date's amount from one source, the first that has an amount. A source is
   passed over only if it was asked for that date and had a gap. The day is final just when that
   source, and each that was passed over, sent a final reading. A day after `--through` is never
@@ -186,10 +187,11 @@ Proved of the report:
 - Whatever fell on the missing days, if the crop started, each stage's longest dry run is in the
   range that's found for it. Putting that range into words is only tested.
 - A definite verdict is marked as resting on preliminary readings just when it would be uncertain
-  without its preliminary days. An unmarked one is right even if they're all wrong. Whatever replaces
-  the preliminary readings, and whatever arrives late, a run with the same or a later `--through`
-  repeats it if it fetches all of the plot's days. That supposes that the final readings that a source
-  has given for a day stay just as they are. Printing the mark is only tested.
+  without its preliminary days. Printing the mark is only tested.
+- An unmarked verdict is right even if every preliminary reading is wrong. A run with the same or a
+  later `--through` repeats it, whatever is revised or arrives late, if it fetches all of the plot's
+  days and no source changes a day's final readings. That covers the verdict alone: its reason and its
+  ranges count preliminary days too, so an unmarked "20 dry days in a row" can become 7.
 
 Proved of a warning:
 
@@ -201,10 +203,10 @@ Proved of a warning:
   measured days stand. Nor is that date needlessly early: for some possible day 1, it ends enough days
   inside a stage that weren't measured wet.
 - Only an uncertain plot gets a warning. It comes from that plot's own evidence, its dates are in the
-  days that were asked for, and none is left off the list. With or without `--warn`, a plot's verdict
-  and evidence come from just the readings that were fetched. That it changes no request or exit code
-  is only tested. So are the warnings' order, that none is listed twice, the names of their stages,
-  `dry_days_now`, and their lines and rows.
+  days that were asked for, and none is left off the list. The warnings' order, that none is listed
+  twice, the names of their stages, `dry_days_now`, and their lines and rows are only tested.
+- Given the same readings, `--warn` changes no verdict or evidence. It's only tested that it changes no
+  request or exit code.
 
 Apart from working out a verdict, it isn't proved that nothing crashes, and these say nothing of a
 run that does. The limits on inputs, such as that a stage's days are in order, are checked as they're
