@@ -59,3 +59,56 @@ These follow the rules as they're written, but could hurt a user. I saw each of 
 7. **An unmarked line's number can rest on preliminary readings.** Seven final dry days and then 13
    preliminary ones print `20 dry days in a row in flowering`, with no mark. The verdict is safe, but
    the 20 may become 7. That matters if help depends on the length.
+
+## 8 January 2027, again, at 24a25f3
+
+No new bug. The code hasn't changed since the review above, and `MAR-14` still gets no `'`.
+
+### What I tried
+I looked where that review didn't, all through the built program.
+
+- 8,400 plots under 700 random sets of definitions, without gauges. They had overlapping and one-day
+  stages, no watch days, a one-day search, and seasons across a new year or a leap day. I filled each
+  plot's gaps in 14 ways, and checked its verdict, reason, start of the rains, ranges, stage names,
+  possible date and `dry_days_now` against each. The counts of missing and preliminary days, the printed
+  plots' lines and the sheets' order were right too, and later runs with no rain confirmed all
+  2,144 due dates.
+- 12,000 plots files with stray quotes, separators, line endings and invisible characters. None
+  panicked, and the 1,323 that were accepted gave the ids that Python's csv module reads.
+- Service addresses with a path or a key, which wasn't logged. Gzip, chunks, a redirect, an untrusted
+  certificate, `Retry-After`, a rate limit, and replies that break off or stall and then succeed.
+- Interrupts while fetching and saving, a limit on file size, closed outputs, umasks and time zones.
+- 16,384 columns, an unclosed quote above 100,000 rows, 2,000 gauges all in reach, a year-long search
+  for the rains, and ten-year crops. The slowest took 18 s.
+
+### For the owner to decide
+These follow the rules as they're written, but could hurt a user. I saw each of them, with the example's
+definitions. The numbers go on from the list above.
+
+8. **A gauge with mistyped coordinates is silently left out, which can reverse a verdict.** Use the
+   ticket's two gauges and its satellite readings, with a final 0 from katumani and a final 5 from
+   valley. Plot B has `7 dry days in a row in flowering`. With katumani's latitude and longitude swapped,
+   it has an unmarked `no dry spell in any stage`, exit code 0 and no message. `area` would refuse a plot
+   at that place. Should it refuse a gauge that's too far outside to reach any plot? A lost minus sign
+   does the same, but stays inside the area.
+9. **Maize that never had a dry day can be affected, even before it's planted.** There's no rain until
+   20 November, and 8 mm daily from the 21st. Maize planted on the 25th, which `planting` allows, has an
+   unmarked `the rains failed` through 7 January, and already through 22 November. Should failed rains
+   count against a plot that's planted after `start_between` ends?
+10. **One square that the satellite leaves out costs 24 others their verdicts.** 24 plots in 24 squares
+    are unaffected. Add one at sea but inside `area`, at -3.99, 41.01, and have the service leave out its
+    square. All 25 are uncertain. The message says "run it again", which can't help, and names neither
+    the square nor the plot. Should it name the square, or keep the others' readings?
+11. **A reply that says it's incomplete is taken for missed days.** The satellite has seven dry days from
+    10 November, and katumani has 8 mm daily, so beans beside it, planted on 5 October, are affected. Send
+    only the first 30 readings beside `"next": "/rainfall?page=2"`, or none beside
+    `"error": "archive offline"`, with status 200. They then have `no dry spell in any stage (on
+    preliminary readings)`, and the exit code is 0. README.md's API has neither name, but an adapter
+    might pass one on. Should an unknown name at the top of a reply count as a failure?
+12. **Under a rate limit, running again doesn't help.** With 2,500 squares, and a service that allows 60
+    requests a minute and then sends a bare 429, 1,000 plots are uncertain. A second run, with a fresh
+    allowance, lost 1,000 too, again in the north, since the order is fixed and nothing is kept. With
+    `Retry-After`, the run waits and gets them all. Should it wait longer after a bare 429?
+13. **A plot can be listed twice under ids that look the same.** `MKS-001`, `mks-001`, and `MKS-001` with
+    a trailing no-break space, as pasted from a web page, are three plots, even with the same place, crop
+    and date. An id that's only a no-break space is accepted too. Should those be refused?
