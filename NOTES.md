@@ -1,8 +1,7 @@
 # Notes
 
 ## Open questions
-1. May a plot name a gauge beyond `max_km`? The ticket says to try the named gauge first, but rule 5 allows only near ones. For now that's a bad row, so that the officer learns that the choice can't be followed.
-2. May a plot name a gauge if its `use_gauges` is `no`? Rule 5 allows it none, and either cell could be the mistake. For now that's a bad row too.
+None.
 
 ## Rules that must always hold
 1. A day without data is never counted as dry or as wet.
