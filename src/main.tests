@@ -624,6 +624,25 @@ test "no gauge stands in for the named one if its request fails"
   with_services(() => expect_told(a, wet_at_katumani, exit_code: 1))
 }
 
+test "a misspelled preferred_gauge heading is refused, and doesn't lose the officer's choice"
+    with Peers = OneDayServices { satellite: "final null", katumani: "final 5" } {
+  heading = each(
+    "prefered_gauge",
+    "preferred-gauge",
+    "PreferredGauge",
+    "preferred_guage",
+    "Preferred  Gauge",
+    "Preferred\u{a0}\u{a0}Gauge",
+    "Preferred Gauge\u{a0}",
+  )
+  with_services(() => {
+    write_choices("use_gauges,{heading}", ["yes,valley"])
+    expect run_command(command) == refusal(
+      "in the plots, there's no column named preferred_gauge, and \"{heading}\" may be a misspelling of it"
+    )
+  })
+}
+
 // ## Warnings
 // Plot A is planted on 5 October, so as beans it flowers from 3 to 23 November.
 
