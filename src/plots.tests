@@ -124,6 +124,74 @@ test "preferred_gauge needs use_gauges beside it, like any other column" {
   expect parse(text, no_gauges).size == 1
 }
 
+fn misspelling_refused(heading: Str) -> List<Text> {
+  ["there's no column named preferred_gauge, and \"{heading}\" may be a misspelling of it"]
+}
+
+table Affix | text: Str {
+  nothing   | ""
+  preferred | "preferred"
+  prefered  | "Prefered"
+  notes     | "notes"
+  hyphen    | "-"
+  low_line  | "_"
+  no_break  | "\u{a0}"
+  comma     | ","
+}
+
+// A heading that mentions a gauge.
+data GaugeHeading { before: [Affix; 2], is_guage: Bool, capitals: [Bool; 5], after: Affix }
+
+fn GaugeHeading.text(self) -> Text {
+  var text = @before[0].text + @before[1].text
+  for at, letter in (if @is_guage { "guage" } else { "gauge" }).bytes {
+    text.push_char(Char(if @capitals[at] { letter.upper_ascii() } else { letter }))
+  }
+
+  text + @after.text
+}
+
+test "under any heading that mentions a gauge, a plot's choice is obeyed or the heading is named" (
+  drawn: GaugeHeading?,
+  column: Column,
+) {
+  heading = drawn?.text() else "preferred_gauge"
+  var headings = "{header},use_gauges".split(',').map(name => copy name)
+  var cells = copy cells_for("a")[..6]
+  headings.insert(column, "\"{heading}\"")
+  cells.insert(column, "katumani")
+  text = "{headings.join(",")}\n{cells.join(",")}"
+  if heading.lower_ascii() == "preferred_gauge" {
+    expect parsed(text)[0].preferred_gauge == some("katumani")
+  } else {
+    expect problems_in(text) == misspelling_refused(heading)
+  }
+}
+
+// Takes the headings after the first five.
+fn header_problems(others: Str) -> List<Text> { problems_in("{header},{others}") }
+
+test header_problems {
+  "Use Gauges,farmer,Preferred-GUAGE"       => misspelling_refused("Preferred-GUAGE")
+  "use_gauges, Gauge Notes ,prefered_gauge" => misspelling_refused("Gauge Notes")
+  "use_gauges,gauge_notes,preferred_gauge"  => []
+  "Use Gauges,preferred_language,mortgage"  => []
+}
+
+test "the header's other faults come before a misspelled preferred_gauge" {
+  expect header_problems("prefered_gauge") == [no_permission_column]
+  expect header_problems("use_gauges,gauge,Gauge") == header_problems("use_gauges,farmer,Farmer")
+  expect header_problems("use_gauges,\"Preferred\nGauge\"") == [line_break_on(1)]
+  expect problems_in("plot,lat,longitude,crop,planted,use_gauges,prefered_gauge")
+    == ["there's no column named latitude"]
+}
+
+test "without gauges in the definitions, a heading may mention one" {
+  no_gauges = Definitions { ..definitions.parse(definitions_json), gauges: none }
+  text = "{header},prefered_gauge\nA,-1.57,37.24,beans,2026-10-05,valley"
+  expect parse(text, no_gauges).size == 1
+}
+
 // ## A plot for each line
 
 const noted_header = "{header},use_gauges,notes"
