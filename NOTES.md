@@ -1,7 +1,7 @@
 # Notes
 
 ## Open questions
-None.
+1. Should a column such as `preferred_language` refuse a file that has no `preferred_gauge`? The ticket's rule refuses any heading that contains `guage`, as `language` does, but one of its cases accepts that very heading. For now the case wins: the `guage` in `language` doesn't count, and any other does.
 
 ## Rules that must always hold
 1. A day without data is never counted as dry or as wet.
@@ -17,7 +17,7 @@ None.
 11. If no rain falls and earlier readings stay as they are, a plot becomes affected on exactly its warning's due date.
 12. Whatever falls, and whatever fell on its missing days, a plot that isn't already affected completes no dry spell in the window of `--warn` before its possible date, or at all if it has none. That supposes that its measured days stand.
 13. Asking for warnings changes no verdict, evidence, request or exit code.
-14. A plot that names no gauge tries its gauges nearest first. It gets the same verdict, evidence and warning whether its `preferred_gauge` is blank or the file has no such column.
+14. A plot that names no gauge tries its gauges nearest first. It gets the same verdict, evidence and warning whether its `preferred_gauge` is blank or the file is accepted with no such column.
 15. One plot's choice of gauge never changes another plot's verdict or evidence.
 
 ## Other rules
@@ -36,6 +36,7 @@ None.
 - A day whose satellite readings disagree causes no request to a gauge.
 - A plot on the edge of a square belongs to the square to its north or east. Of gauges at the same distance, the first by id counts as nearer.
 - The `use_gauges` column is required just when the file has other columns beyond the five, and the definitions have gauges. If a file is accepted without it, every plot may use the permitted gauges. A blank cell in that column is refused.
+- A heading that may be a misspelled `preferred_gauge` is named only if the header has no other fault, not even a line break. It's quoted as it was written, without the spaces around it.
 - One bad or repeated row refuses the whole plots file, and each is named. So do two columns with the same name, even ignored ones. An unknown name in the definitions is refused too.
 - A row with a line break is named as `a cell has a line break, on line N`, where N is its first line, and its cells aren't checked. If it's also invalid CSV, as with an unclosed quote or a CR outside quotes, that's named too. If the header's columns are wrong, rows are checked only for those two faults.
 - A count of days in the definitions is at most 3,660, and their dates are before the year 9900. Those of `planting` and `start_between` must all be within 365 days.

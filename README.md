@@ -97,7 +97,16 @@ nearest may be over a ridge, so the optional column `preferred_gauge` can name o
     B,-1.57,37.24,beans,2026-10-05,yes,
 
 A cell is blank, or has one gauge's id, spelled exactly as in the definitions. Spaces around it are
-ignored. The heading `Preferred Gauge` works too, but a misspelled one is ignored like any other column.
+ignored. The heading `Preferred Gauge` works too.
+
+If the definitions have `gauges` and the file has no `preferred_gauge` column, it's refused when a
+heading other than `use_gauges` contains `gauge` or `guage`, in any case. The word `language` doesn't
+count. The first such heading is named:
+
+    there's no column named preferred_gauge, and "prefered_gauge" may be a misspelling of it
+
+A file that needs a column such as `gauge_notes` can add a blank `preferred_gauge`. Other misspellings,
+such as `preferred_gage`, are still ignored like any other column, so the choices under them are lost.
 
 The named gauge is tried first, and if it missed the day too, the others follow, nearest first. So its
 preliminary reading beats another gauge's final one, and no other stands in if its readings disagree

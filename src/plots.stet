@@ -111,15 +111,27 @@ fn Row.to_plot(self, rules: Definitions) -> Plot {
   }
 }
 
-fn column_names(text: Str) -> List<Text> {
+fn column_name(heading: Str) -> Text { heading.trim().lower_ascii().replace(" ", "_") }
+
+// The headings as they were written, and the columns' names that they stand for.
+data Header { headings: List<Text>, names: List<Text> }
+
+fn read_header(text: Str) -> Header {
   var reader = csv.named_reader(text, ',')
-  reader.rename_columns(name => name.trim().lower_ascii().replace(" ", "_"))
-  reader.names
+  headings = copy reader.names
+  reader.rename_columns(column_name)
+  Header { headings, names: reader.names }
+}
+
+// The "guage" in "language" isn't a misspelling.
+fn may_mean_preferred_gauge(heading: Str) -> Bool {
+  name = column_name(heading)
+  name != "use_gauges" and (name.contains("gauge") or name.count("guage") > name.count("language"))
 }
 
 // Returns a reader for the rows below the header.
 fn open(text: Str, rules: Definitions) -> csv.LineReader {
-  names = column_names(text) catch e { fail Invalid { problems: ["{e}"] } }
+  Header { headings, names } = read_header(text) catch e { fail Invalid { problems: ["{e}"] } }
   missing = required_columns.filter(name => not names.has(name))
   if not missing.is_empty() {
     fail Invalid { problems: missing.map(name => "there's no column named {name}") }
@@ -129,6 +141,17 @@ fn open(text: Str, rules: Definitions) -> csv.LineReader {
   has_others = names.any(name => not required_columns.has(name))
   if rules.gauges is not none and has_others and not names.has("use_gauges") {
     fail Invalid { problems: [no_permission_column] }
+  }
+
+  // A line break in a heading is refused along with the rows, and that comes first.
+  is_one_line = not headings.any(heading => heading.has('\n') or heading.has('\r'))
+  if rules.gauges is not none
+      and is_one_line
+      and not names.has("preferred_gauge")
+      and headings.first_where(may_mean_preferred_gauge) is some(heading) {
+    problem =
+      "there's no column named preferred_gauge, and \"{heading.trim()}\" may be a misspelling of it"
+    fail Invalid { problems: [problem] }
   }
 
   // A LineReader can go on after a bad row, but can't rename its columns, so it gets a new header.

@@ -176,6 +176,7 @@ test header_problems {
   "use_gauges, Gauge Notes ,prefered_gauge" => misspelling_refused("Gauge Notes")
   "use_gauges,gauge_notes,preferred_gauge"  => []
   "Use Gauges,preferred_language,mortgage"  => []
+  "use_gauges,LANGUAGE,language_or_guage"   => misspelling_refused("language_or_guage")
 }
 
 test "the header's other faults come before a misspelled preferred_gauge" {
