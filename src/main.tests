@@ -643,6 +643,22 @@ test "a misspelled preferred_gauge heading is refused, and doesn't lose the offi
   })
 }
 
+// ## A gauge outside the area
+
+test "a gauge with swapped coordinates is refused, and not left out"
+    with Peers = OneDayServices { satellite: "final null", farther: "final 5" } {
+  with_services(() => {
+    permit_a_farther_gauge()
+    expect decided("right").line == "affected: {spell}"
+
+    swapped = definitions_with_gauge("valley")
+      .replace(`-1.583, "longitude": 37.233`, `37.233, "longitude": -1.583`)
+    write_file("rules.json", swapped)
+    expect run_command(command)
+      == refusal(`in the definitions, gauge "katumani" is outside the area`)
+  })
+}
+
 // ## Warnings
 // Plot A is planted on 5 October, so as beans it flowers from 3 to 23 November.
 
