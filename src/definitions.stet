@@ -44,6 +44,13 @@ pub type SeasonDates = Span where it.last.year < 9900, "must be before the year 
 
 // A name that isn't known is refused, so that a misspelled definition can't go unnoticed.
 pub fn parse(text: Str) -> Definitions {
+  // Every permitted gauge is inside the area, if there is one.
+  claim if succeeds and result.area is some(area) and result.gauges is some(rule) {
+    every _, place in rule.permitted {
+      area.south <= place.latitude <= area.north and area.west <= place.longitude <= area.east
+    }
+  }
+
   json.decode_strict<Definitions>(text, accepts_non_finite: false)
 }
 
