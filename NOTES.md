@@ -19,6 +19,7 @@
 13. Asking for warnings changes no verdict, evidence, request or exit code.
 14. A plot that names no gauge tries its gauges nearest first. It gets the same verdict, evidence and warning whether its `preferred_gauge` is blank or the file is accepted with no such column.
 15. One plot's choice of gauge never changes another plot's verdict or evidence.
+16. If the definitions are accepted and have an area, every permitted gauge is inside it.
 
 ## Other rules
 - The services are the two small APIs that README.md defines, with no sign-in. A real provider needs an adapter, or a change to src/satellite.stet and src/gauges.stet.

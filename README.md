@@ -134,6 +134,14 @@ days, so that plots can't be judged by another year's rains.
 | `gauges` (optional) | The `permitted` gauges may fill gaps for plots within `max_km`. Without this, none is used, and `GAUGE_URL` isn't needed. |
 | `planting`, and `area` (optional) | A plot outside these is refused, which catches a wrong year or swapped coordinates. |
 
+If there's an `area`, every permitted gauge has to be inside it too, or on its edge. Otherwise the
+definitions are refused, however near the gauge is, and each such gauge is named:
+
+    gauge "katumani" is outside the area
+
+A wrong coordinate that's inside the area, such as one that lost its minus sign, isn't noticed. Without
+`area`, none is.
+
 ## The services
 
     GET $SATELLITE_URL/rainfall?squares=-1.575:37.225,-1.375:38.025&from=2026-10-01&to=2026-12-31
@@ -172,6 +180,8 @@ Proved of the evidence:
 - Within one source, a final reading replaces preliminary ones in any order. If the readings that
   remain disagree, neither that source nor a later one measures the day. If they all lack an amount,
   the day is a gap.
+- If the definitions are accepted and have an `area`, every permitted gauge is inside it. It's only
+  tested that gauges inside it are accepted, and that each one outside is named.
 - A plot's gauges are all those within `max_km` that both the definitions and the plot permit, and no
   others. It may name any one of those, and no other. Working out a square or a distance is only tested.
 - Its satellite square is tried first, then any gauge that it names, and then its other gauges, nearest

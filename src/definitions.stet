@@ -42,6 +42,20 @@ pub type GaugeId = Text where not it.is_blank(), "can't be blank"
 // This leaves room for the longest stages before the calendar ends, in 9999.
 pub type SeasonDates = Span where it.last.year < 9900, "must be before the year 9900"
 
+pub data Invalid { problems: List<Text> }
+
+// A mistyped place would take a gauge away from its plots, and let a farther one stand in.
+fn Definitions.gauges_outside_area(self) -> List<Text> {
+  area = @area else return []
+  rule = @gauges else return []
+  var outside = List<Text>()
+  for id, place in rule.permitted {
+    if not area.has(place) { outside.push(id) }
+  }
+
+  outside
+}
+
 // A name that isn't known is refused, so that a misspelled definition can't go unnoticed.
 pub fn parse(text: Str) -> Definitions {
   // Every permitted gauge is inside the area, if there is one.
@@ -51,7 +65,13 @@ pub fn parse(text: Str) -> Definitions {
     }
   }
 
-  json.decode_strict<Definitions>(text, accepts_non_finite: false)
+  rules = json.decode_strict<Definitions>(text, accepts_non_finite: false) catch e {
+    fail Invalid { problems: ["{e}"] }
+  }
+
+  problems = rules.gauges_outside_area().map(id => "gauge \"{id}\" is outside the area")
+  if not problems.is_empty() { fail Invalid { problems } }
+  rules
 }
 
 // The days that one plot's verdict may depend on, and the terms that it's judged by.

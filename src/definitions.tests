@@ -18,9 +18,13 @@ test "a season begins with the planting if that's before the rains can start" {
   expect season.terms.rains.search == Window { first: 3, end: 54 }
 }
 
-fn refusal_after(before: Str, after: Str) -> Text {
-  _ = parse(definitions_json.replace(before, after)) catch e { return "{e}" }
+fn refusal(text: Str) -> Text {
+  _ = parse(text) catch Invalid(e) { return e.problems.join("; ") }
   "accepted"
+}
+
+fn refusal_after(before: Str, after: Str) -> Text {
+  refusal(definitions_json.replace(before, after))
 }
 
 test "last year's dates for the rains are refused" {
@@ -64,4 +68,31 @@ test "a season's dates are accepted, unless only some of them are in another yea
     .replace(`"2026-10-01", "last": "2026-11-20"`, "\"{dates[2]}\", \"last\": \"{dates[3]}\"")
   is_one_season = years == 0 or is_moved.all(moved => moved == is_moved[0])
   if is_one_season { _ = parse(text) } else { expect parse(text) fails _ }
+}
+
+// ## Gauges and the area
+// The example's area is from -4.9 to 5.1, and from 33.9 to 42.
+
+fn with_border_gauge(latitude: F64, longitude: F64) -> Text {
+  place = "\{\"latitude\": {latitude}, \"longitude\": {longitude}\}"
+  definitions_json.replace(`"kitui"`, "\"border\": {place}, \"kitui\"")
+}
+
+test "a gauge may be on the area's edge, and no further" {
+  (latitude, is_within_rows) = each((-4.901, false), (-4.9, true), (5.1, true), (5.101, false))
+  (longitude, is_within_columns) =
+    each((33.899, false), (33.9, true), (42.0, true), (42.001, false))
+  expect refusal(with_border_gauge(latitude, longitude))
+    == if is_within_rows and is_within_columns {
+      "accepted"
+    } else {
+      `gauge "border" is outside the area`
+    }
+}
+
+test "each gauge outside the area is named, and without an area none is" {
+  text = with_border_gauge(-1.0, 33.899)
+    .replace(`-1.583, "longitude": 37.233`, `37.233, "longitude": -1.583`)
+  expect refusal(text) == `gauge "katumani" is outside the area; gauge "border" is outside the area`
+  expect refusal(text.lines().filter(line => not line.contains(`"area"`)).join("\n")) == "accepted"
 }

@@ -42,6 +42,10 @@ data Failure { exit: Exit, messages: List<Text> }
 
 fn bad_input(message: Str) -> Failure { Failure { exit: :bad_input, messages: [message] } }
 
+fn bad_file(name: Str, problems: [Text]) -> Failure {
+  Failure { exit: :bad_input, messages: problems.map(problem => "in the {name}, {problem}") }
+}
+
 const kenya_ahead_of_utc: Duration = 3h
 
 // A day that isn't over could look dry and then turn wet.
@@ -63,16 +67,11 @@ fn read_text(file: cli.File) -> Text {
 
 fn read_definitions(file: cli.File) -> Definitions {
   text = read_text(file)
-  definitions.parse(text) catch e { fail bad_input("in the definitions, {e}") }
+  definitions.parse(text) catch definitions.Invalid(e) { fail bad_file("definitions", e.problems) }
 }
 
 fn read_plots(file: cli.File, rules: Definitions) -> List<Plot> {
-  plots.parse(read_text(file), rules) catch plots.Invalid(e) {
-    fail Failure {
-      exit: :bad_input,
-      messages: e.problems.map(problem => "in the plots, {problem}"),
-    }
-  }
+  plots.parse(read_text(file), rules) catch plots.Invalid(e) { fail bad_file("plots", e.problems) }
 }
 
 // There's a client for the gauges only if the definitions permit some.
