@@ -659,6 +659,70 @@ test "a gauge with swapped coordinates is refused, and not left out"
   })
 }
 
+// ## Replies that say they're incomplete
+
+// Each service sends one body, whatever it's asked.
+shared type FixedServices { satellite: Text = "", gauges: Text = "", asked: List<Text> = [] }
+
+FixedServices is Peers {
+  fn respond(edit self, request: PeerRequest) -> FakeResponse {
+    @asked.push(request.peer)
+    FakeResponse { body: if request.peer == "gauges" { @gauges } else { @satellite } }
+  }
+}
+
+// Returns the member "squares", with the satellite's readings from 1 October to `last`.
+fn squares_through(last: Str) -> Text {
+  sent = date("2026-10-01").through(date("2026-{last}")).flat_map(day => {
+    if day == date(deciding_day) { return on_deciding_day("final null") }
+    [reading(day, if day.month == 11 and 10 <= day.day <= 16 { 0 } else { 8 })]
+  })
+
+  "\"squares\": \{\"{machakos}\": [{sent.join(",")}]\}"
+}
+
+// Runs plot A, expects it to be uncertain for a reply that had `name`, and returns its days.
+fn days_after_unknown(name: Str) -> List<List<Text>> {
+  write_file("plots.csv", "{plots_header}\n{beans_a.replace("no", "yes")}")
+  run = run_command(command)
+  expect run.stdout.contains("1 uncertain\n  A (beans): may have had a dry spell in flowering\n")
+  expect run.exit_code == 1 and run.stderr.contains(name)
+  cells_of("report/days.csv")
+}
+
+test "no gauge stands in for a satellite that says its reply is incomplete"
+    with Peers = FixedServices {} {
+  (last, name, value) = each(
+    ("09-30", "error", `"archive offline"`),
+    ("10-31", "next", `"/rainfall?page=2"`),
+    ("12-31", "next", "null"),
+  )
+  Peers.satellite = "\{{squares_through(last)}, \"{name}\": {value}\}"
+  wet = date("2026-10-01").through(date("2026-12-31")).map(day => reading(day, 8))
+  Peers.gauges = "\{\"readings\": [{wet.join(",")}]\}"
+  with_services(() => {
+    expect days_after_unknown(name).map(row => row[2]) == List.filled(74, "not fetched")
+    expect Peers.asked == ["satellite"]
+  })
+}
+
+test "a gauge's reply with an error isn't taken for a day that it missed"
+    with Peers = FixedServices {} {
+  Peers.satellite = "\{{squares_through("12-31")}\}"
+  Peers.gauges = `{"readings": [], "error": "logger offline"}`
+  with_services(() => {
+    expect days_after_unknown("error").filter(row => row[2] == "not fetched").map(row => row[1])
+      == [deciding_day]
+  })
+}
+
+test "an extra name inside a reading is ignored" with Peers = FixedServices {} {
+  Peers.satellite = "\{{squares_through("12-31").replace(`"mm"`, `"quality": "good", "mm"`)}\}"
+  Peers.gauges =
+    `{"readings": [{"date": "2026-11-13", "mm": 0, "status": "final", "quality": "good"}]}`
+  with_services(() => { expect decided().line == "affected: {spell}" })
+}
+
 // ## Warnings
 // Plot A is planted on 5 October, so as beans it flowers from 3 to 23 November.
 
