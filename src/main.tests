@@ -1,5 +1,6 @@
 // These tests run the real main against fake services. Each begins on 2027-03-01 at 09:00 UTC.
 import csv
+import json
 import random
 import tasks
 import server/scenarios {
@@ -242,10 +243,16 @@ test "a day ends at midnight in Kenya" {
 
 // ## Replies in another format
 
-// `peer` answers as usual, but has another name for `field`.
-shared type RenamingServices { peer: Text = "", field: Text = "" }
+// `peer` answers as usual, but has another name for any field `renamed`, and has `before` and
+// `after` just inside its outer braces.
+shared type AlteredServices {
+  peer: Text = "",
+  renamed: Text = "",
+  before: Text = "",
+  after: Text = "",
+}
 
-RenamingServices is Peers {
+AlteredServices is Peers {
   fn respond(edit self, request: PeerRequest) -> FakeResponse {
     [subject, first, last] = request.query.values() else return FakeResponse { status: 400 }
     days = date(first).through(date(last))
@@ -255,21 +262,57 @@ RenamingServices is Peers {
       satellite_reply(subject, days)
     }
 
-    if request.peer == @peer { body = body.replace("\"{@field}\":", `"other":`) }
+    if request.peer == @peer {
+      members = body[1..body.size - 1].replace("\"{@renamed}\":", `"other":`)
+      body = "\{{@before}{members}{@after}\}"
+    }
+
     FakeResponse { body }
   }
 }
 
-test "a reply that lacks any of its fields counts as an outage" with Peers = RenamingServices {} {
+// Expects a run to give the report that it gives with `peer` down, and returns its messages.
+fn expect_as_if_down(peer: Str) -> Text {
+  run = run_command(command)
+  set_peer(peer, :status(503))
+  outage = run_command(command.replace("report", "outage"))
+  expect run.exit_code == 1 and run.stdout == outage.stdout
+  for file in ["plots.csv", "days.csv"] {
+    expect rows_of("report/{file}") == rows_of("outage/{file}")
+  }
+
+  run.stderr
+}
+
+test "a reply that lacks any of its fields counts as an outage" with Peers = AlteredServices {} {
   (peer, list) = each(("satellite", "squares"), ("gauges", "readings"))
   Peers.peer = peer
-  Peers.field = each(list, "date", "mm", "status")
+  Peers.renamed = each(list, "date", "mm", "status")
+  with_services(() => { _ = expect_as_if_down(peer) })
+}
+
+table Service | list: Str {
+  satellite   | "squares"
+  gauges      | "readings"
+}
+
+type Position = first | last | both
+
+test "a reply with any other name at its top counts as an outage, and the name is given" (
+  service: Service,
+  drawn: Text,
+  value: json.Sample,
+  position: Position,
+) with Peers = AlteredServices {} {
+  set_time_limit(120s)
+  name = if drawn == service.list { drawn.upper_ascii() } else { drawn }
+  member = "{json.quote(name)}: {value.tree().json()}"
+  Peers.peer = service.name
+  if position is not :last { Peers.before = "{member}, " }
+  if position is not :first { Peers.after = ", {member}" }
+  as_logged: LogLine = "{name}"
   with_services(() => {
-    renamed = run_command(command)
-    set_peer(peer, :status(503))
-    outage = run_command(command.replace("report", "outage"))
-    expect renamed.exit_code == 1 and renamed.stdout == outage.stdout
-    expect rows_of("report/days.csv") == rows_of("outage/days.csv")
+    expect expect_as_if_down(service.name).contains("{as_logged}")
   })
 }
 
