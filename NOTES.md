@@ -20,6 +20,7 @@
 14. A plot that names no gauge tries its gauges nearest first. It gets the same verdict, evidence and warning whether its `preferred_gauge` is blank or the file is accepted with no such column.
 15. One plot's choice of gauge never changes another plot's verdict or evidence.
 16. If the definitions are accepted and have an area, every permitted gauge is inside it.
+17. A reply with an unknown name at its top gives the same report as if its request had failed.
 
 ## Other rules
 - The services are the two small APIs that README.md defines, with no sign-in. A real provider needs an adapter, or a change to src/satellite.stet and src/gauges.stet.

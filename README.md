@@ -154,6 +154,10 @@ A reading is `{"date": "2026-12-05", "mm": 4.5, "status": "final"}`, or has the 
 A day with no data is left out, or has an `mm` of null. Squares are 0.05° wide and named for their
 centres. A request has up to 25, its dates are inclusive, and its values are percent-encoded.
 
+A reply has only `squares` at its top, or only `readings` from a gauge. Any other name there, such as
+`error` or `next`, makes it malformed, even if its value is null. The request then counts as failed, and
+the message gives the name. Extra names inside a reading are ignored.
+
 A source whose readings for a day disagree hasn't missed that day. When its turn comes, the day is
 `no data`, and no later source fills it. It counts in `missing_days`, and isn't a failed request. That
 goes for preliminary readings too, unless a final one replaces them. An amount beside a null disagrees
@@ -173,7 +177,8 @@ Proved of a verdict:
   always gets a verdict, with no crash.
 - Whichever requests fail, a plot is uncertain, or has the verdict of a run that fetched all of its
   days. This supposes that a source gives both runs the same reading for a date. It's only tested that
-  a failed request is noticed, and isn't taken for a reply with no readings.
+  a failed request is noticed, and isn't taken for a reply with no readings, and that a reply with an
+  unknown name at its top counts as one that failed.
 
 Proved of the evidence:
 

@@ -69,7 +69,8 @@ fn want_from_each(edit wanted: Map<Text, Span>, nearby: [NearGauge], gaps: Span)
 data Reply is Json { readings: List<SentReading> }
 
 fn ask(api: web.Client, id: Str, span: Span) -> Answer {
-  reply = api.get_json<Reply>("/readings?gauge={id}&from={span.first}&to={span.last}")
+  reply =
+    services.get<Reply>(api, "/readings?gauge={id}&from={span.first}&to={span.last}", "readings")
   services.answer(span, reply.readings)
 }
 

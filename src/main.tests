@@ -310,9 +310,9 @@ test "a reply with any other name at its top counts as an outage, and the name i
   Peers.peer = service.name
   if position is not :last { Peers.before = "{member}, " }
   if position is not :first { Peers.after = ", {member}" }
-  as_logged: LogLine = "{name}"
+  message: LogLine = "the reply has an unknown name at its top: {name}"
   with_services(() => {
-    expect expect_as_if_down(service.name).contains("{as_logged}")
+    expect expect_as_if_down(service.name).contains("{message}\n")
   })
 }
 
@@ -757,6 +757,11 @@ test "a gauge's reply with an error isn't taken for a day that it missed"
     expect days_after_unknown("error").filter(row => row[2] == "not fetched").map(row => row[1])
       == [deciding_day]
   })
+}
+
+test "an unknown name is given even if the reply has no readings" with Peers = FixedServices {} {
+  Peers.satellite = each(`{"error": "offline"}`, `{"squares": null, "error": "offline"}`)
+  with_services(() => { _ = days_after_unknown("error") })
 }
 
 test "an extra name inside a reading is ignored" with Peers = FixedServices {} {

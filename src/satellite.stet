@@ -88,7 +88,8 @@ data Reply is Json { squares: Map<Text, List<SentReading>> }
 
 fn Request.send(self, api: web.Client) -> List<(Square, Answer)> {
   names = @squares.map(square => square.name()).join(",")
-  reply = api.get_json<Reply>("/rainfall?squares={names}&from={@span.first}&to={@span.last}")
+  path: Url = "/rainfall?squares={names}&from={@span.first}&to={@span.last}"
+  reply = services.get<Reply>(api, path, "squares")
 
   // Leaving a square out isn't the same as saying that it has no readings, which lets gauges in.
   @squares.map(square => {

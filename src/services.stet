@@ -1,4 +1,5 @@
 // What the satellite and gauge services have in common.
+import error
 import json { Json }
 import time { Date }
 import web
@@ -12,6 +13,31 @@ pub const calls_at_once = 4
 pub fn client(url: Url) -> web.Client {
   retry = web.Retry { max_attempts: 3, first_delay: 1s, statuses: [429, 500, 502, 503, 504] }
   web.Client { site: web.site(url), timeout: 30s, retry }
+}
+
+const json_request = web.Request {
+  headers: [("accept", "application/json")],
+  decompress: true,
+  allow_close_delimited: true,
+}
+
+// What's below the top is left for the reply's type to judge.
+const top_only = json.Options { max_depth: 1, keep_deeper_raw: true, allow_duplicates: true }
+
+// Gets a reply that has only `name` at its top. Any other, such as "error" or "next", may say that
+// the reply is incomplete, and the days that it lacks would pass for gaps.
+pub fn get<T: Json + Owned>(api: web.Client, path: Url, name: Str) -> T {
+  response = api.request(path, json_request)
+  top = json.parse_with(response.parse_json<json.RawJson>().text(), top_only)
+  if top.root().value() is :object(members) {
+    for member in members {
+      if member.name != name {
+        fail error.other("the reply has an unknown name at its top: {member.name}")
+      }
+    }
+  }
+
+  response.parse_json<T>()
 }
 
 // A null `mm` is some(none). One that's left out may be under another name, so it isn't a gap.
