@@ -1038,6 +1038,32 @@ test "whatever fails, the warnings are saved just when the other sheets are"
   })
 }
 
+// ## Ids in the sheets
+
+// Runs a plot for each id, and expects its rows in all three sheets to begin with its `written`.
+fn expect_written(ids: [Text], written: [Text]) {
+  rows = ids.map(id => beans_a.replace("A", "\"{id}\""))
+  run = run_warning(rows.join("\n"), "11-01", 30)
+  expect run.exit_code == 0
+  for sheet in ["plots", "days", "warnings"] {
+    var firsts = cells_of("report/{sheet}.csv").map(row => row[0])
+    firsts.dedup()
+    expect firsts == written
+  }
+
+  for id in ids { expect run.stdout.count("\n  {id} (beans): ") == 2 }
+}
+
+test "an id that looks like a date gets a ' in the sheets, and not in the printed list"
+    with Peers = DryServices {} {
+  marked: List<Text> = [
+    "MAR-14", "MAR14", "SEP2", "14-MAR", "mar 14", "SEPT-2", "2-SEP-26", "March/2026", "007", "1-2",
+    "TRUE",
+  ]
+  bare: List<Text> = ["MKS-001", "MARSABIT-14", "MKS-MAR-14", "MAR", "12"]
+  with_services(() => expect_written(marked + bare, marked.map(id => "'{id}") + bare))
+}
+
 // ## Random seasons, against a model
 
 // Like real services, these send only the dates that they're asked for.
