@@ -1064,6 +1064,49 @@ test "an id that looks like a date gets a ' in the sheets, and not in the printe
   with_services(() => expect_written(marked + bare, marked.map(id => "'{id}") + bare))
 }
 
+const month_words = "january jan february feb march mar april apr may june jun july jul august aug"
+  + " september sept sep october oct november nov december dec"
+
+// A # stands for a month, and a _ for a join.
+table IdShape   | text: Str  | is_date: Bool {
+  day_first     | "7_#"      | true
+  day_last      | "#_14"     | true
+  whole_date    | "2_#_2026" | true
+  formula       | "=#_0"     | true
+  no_digit      | "#_."      | false
+  longer_word   | "#x_14"    | false
+  accented_word | "14_é#"    | false
+  two_words     | "MKS-#_14" | false
+  two_months    | "#-1_#"    | false
+}
+
+table IdJoin | text: Str {
+  nothing    | ""
+  hyphen     | "-"
+  slash      | "/"
+  space      | " "
+  comma      | ", "
+  no_break   | "\u{a0}"
+}
+
+test "any month beside a number gets one ', and other ids get none for it" (
+  shape: IdShape,
+  join: IdJoin,
+  capitals: [Bool; 9],
+) with Peers = DryServices {} {
+  set_time_limit(120s)
+  ids = month_words.words().map(word => {
+    var month = ""
+    for at, letter in word.bytes {
+      month.push_char(Char(if capitals[at] { letter.upper_ascii() } else { letter }))
+    }
+
+    shape.text.replace("_", join.text).replace("#", month)
+  })
+
+  with_services(() => expect_written(ids, ids.map(id => if shape.is_date { "'{id}" } else { id })))
+}
+
 // ## Random seasons, against a model
 
 // Like real services, these send only the dates that they're asked for.
