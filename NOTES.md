@@ -52,5 +52,5 @@
 - A possible date is the window's first day that, for some possible day 1, ends `dry_spell_days` days inside one stage, none of them measured wet. A preliminary reading counts as measured. The warning names every such stage, and the date has no mark.
 - Warnings are listed by their earlier date. On the same date, those due on it come first, and otherwise the file's order holds.
 - A plot's evidence begins at its planting or the earliest start of the rains, whichever is first. It ends on the last day that could matter, or at `--through` if that's sooner.
-- In the sheets, an id that a spreadsheet would change or run, such as `007` or `=a`, has a `'` before it.
+- For the `'` before an id that looks like a date, a letter is one of any alphabet, and a digit is 0 to 9. An id that needs the mark for two reasons, such as `=MAR14`, gets it once.
 - A run that's killed while it saves leaves the folder `.partial-tree-of-NAME` beside `--out`, until the next run with that name.

@@ -35,6 +35,12 @@ It prints:
   outgrows a spreadsheet's 1,048,576 rows at about 11,000 plots with 92 days each, as in the example,
   and sooner in a longer season.
 
+In every sheet, a `'` goes before an id that a spreadsheet would read as a number or a formula, such as
+`007` or `=a`. It also goes before one that looks like a date, such as `MAR-14` or `2-SEP-26`: an id
+with a digit and just one run of letters, which is an English month's name, its first three letters or
+`Sept`, in any case. A spreadsheet may still change other ids, such as a month in another language. The
+printed list has no such mark.
+
 A gauge's day is `final` only if its own reading is, and the satellite and every gauge that's tried
 before it sent a final reading with no usable amount. Otherwise it's `preliminary`, and a verdict that
 needs it is marked "(on preliminary readings)". If a service never sends that day, the mark stays for
@@ -242,7 +248,7 @@ total that starts the rains allows for that.
 Also only tested: reading the inputs and replies, rounding and printing amounts, the size of a request,
 the date of yesterday, the wording of reasons and lines, the dates shown for the start of the rains, the
 counts of days, the names of a day's source and stage, the order of plots with the same verdict, writing
-the rows to the files, and the exit codes.
+the rows to the files, the `'` before an id, and the exit codes.
 
 Verdicts are compared with a model that fills the gaps with every mix of dry, wet and stormy days.
 Whole reports are compared with another model, on random seasons with gaps, revised readings, outages

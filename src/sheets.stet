@@ -3,6 +3,8 @@ import csv
 import error
 import file_trees
 import system
+import time
+import unicode
 import ./definitions { Season }
 import ./dry_runs { has_dry_run }
 import ./evidence { Evidence, Source }
@@ -133,21 +135,39 @@ fn warning_row(warning: Warning) -> List<Text> {
   ]
 }
 
-// The first column has the plot's id, and a spreadsheet mustn't turn 007 into 7.
-fn new_sheet() -> csv.Writer { csv.Writer.for_people(',', [:words]) }
+// Whether an id has a digit and one run of letters, which is a month, as in MAR-14.
+fn looks_like_a_date(id: Str) -> Bool {
+  runs = unicode.split_where(id, c => not unicode.is_letter(c)).filter(run => not run.is_empty())
+  [word] = runs else return false
+  is_month = word.equals_no_case_ascii("Sept")
+    or time.month_names.any(
+      name => word.equals_no_case_ascii(name) or word.equals_no_case_ascii(name.first_bytes(3))
+    )
+  is_month and id.bytes.any(byte => byte.is_digit())
+}
+
+// Returns a writer for rows that begin with `id`. A spreadsheet mustn't turn 007 into 7, or MAR-14
+// into a date. Only :codes marks the second, but it would mark MKS-001 too.
+fn writer_for(id: Str) -> csv.Writer {
+  csv.Writer.for_people(',', [if looks_like_a_date(id) { :codes } else { :words }])
+}
+
+fn row_text(cells: [Text]) -> Text {
+  var writer = writer_for(cells[0])
+  writer.write_row(cells)
+  writer.take_text()
+}
 
 fn write_plots(found: Report, add: fn([u8]) fails error.Error) {
-  var sheet = new_sheet()
-  sheet.write_row(plot_columns)
-  for entry in found.entries { sheet.write_row(plot_row(entry)) }
-  add(byte_order_mark + sheet.take_text())
+  var text = byte_order_mark + row_text(plot_columns)
+  for entry in found.entries { text.add(row_text(plot_row(entry))) }
+  add(text)
 }
 
 fn write_days(found: Report, add: fn([u8]) fails error.Error) {
-  var sheet = new_sheet()
-  sheet.write_row(day_columns)
-  add(byte_order_mark + sheet.take_text())
+  add(byte_order_mark + row_text(day_columns))
   for entry in found.entries {
+    var sheet = writer_for(entry.plot.id)
     evidence = found.evidence(entry.plot)
     source_names = evidence.sources.map(source_name)
     for position in 0..evidence.days.size {
@@ -163,10 +183,9 @@ fn write_days(found: Report, add: fn([u8]) fails error.Error) {
 }
 
 fn write_warnings(warned: Warnings, add: fn([u8]) fails error.Error) {
-  var sheet = new_sheet()
-  sheet.write_row(warning_columns)
-  for warning in warned.listed { sheet.write_row(warning_row(warning)) }
-  add(byte_order_mark + sheet.take_text())
+  var text = byte_order_mark + row_text(warning_columns)
+  for warning in warned.listed { text.add(row_text(warning_row(warning))) }
+  add(text)
 }
 
 // The folder appears whole or not at all, so a list is never beside another run's evidence.
