@@ -440,11 +440,12 @@ test "the rains start just when the amounts as sent have the total" (
 const deciding_day = "2026-11-13"
 
 // Each source's readings for that day, such as "preliminary 12, final null". Requests to the
-// gauge `down` fail.
+// gauge `down` fail, and one that's in `by_gauge` has its own readings.
 shared type OneDayServices {
   satellite: Text = "",
   katumani: Text = "final 0",
   farther: Text = "final 0",
+  by_gauge: Map<Text, Text> = Map(),
   down: Text = "",
 }
 
@@ -460,7 +461,8 @@ OneDayServices is Peers {
     [subject, first, last] = request.query.values() else return FakeResponse { status: 400 }
     if request.peer == "gauges" {
       if subject == @down { return FakeResponse { status: 503 } }
-      own = on_deciding_day(if subject == "katumani" { @katumani } else { @farther })
+      usual = if subject == "katumani" { @katumani } else { @farther }
+      own = on_deciding_day(@by_gauge.get(subject) else usual)
       return FakeResponse { body: "\{\"readings\": [{own.join(",")}]\}" }
     }
 
@@ -684,6 +686,41 @@ test "a misspelled preferred_gauge heading is refused, and doesn't lose the offi
       "in the plots, there's no column named preferred_gauge, and \"{heading}\" may be a misspelling of it"
     )
   })
+}
+
+// ## Gauges equally far
+
+fn dry_only_at_a() -> OneDayServices {
+  by_gauge = Map<Text, Text>.of_pairs([("a", "final 0"), ("b", "final 5")])
+  OneDayServices { satellite: "final null", by_gauge }
+}
+
+// The only gauges are a and b, due east or west of plot A.
+fn expect_between(a_longitude: Str, b_longitude: Str, named: Str, told: Told) {
+  write_choices(choice_columns, ["yes,{named}"])
+  rules = definitions_json
+    .replace("katumani", "a")
+    .replace("kitui", "b")
+    .replace(`-1.583, "longitude": 37.233`, "-1.57, \"longitude\": {a_longitude}")
+    .replace(`-1.367, "longitude": 38.011`, "-1.57, \"longitude\": {b_longitude}")
+  write_file("rules.json", rules)
+  run = run_command(command)
+  expect run.exit_code == 0 and run.stdout.lines().has("  A (beans): {told.reason}")
+  days = read_file("report/days.csv") else panic("the file wasn't saved")
+  expect days.lines().has("A,{deciding_day},{told.day},flowering")
+}
+
+test "a plot midway between two gauges uses the first by id" with Peers = dry_only_at_a() {
+  (a, b) = each(("37.23", "37.25"), ("37.25", "37.23"))
+  told = Told { reason: spell, day: "dry,0.00,gauge a at 1.1 km,final" }
+  with_services(() => expect_between(a, b, "", told))
+}
+
+test "a gauge that's 11 metres nearer, or is named, comes before the first by id"
+    with Peers = dry_only_at_a() {
+  (b, named) = each(("37.2499", ""), ("37.25", "b"))
+  told = Told { reason: "no dry spell in any stage", day: "wet,5.00,gauge b at 1.1 km,final" }
+  with_services(() => expect_between("37.23", b, named, told))
 }
 
 // ## A gauge outside the area
