@@ -17,10 +17,11 @@
 11. If no rain falls and earlier readings stay as they are, a plot becomes affected on exactly its warning's due date.
 12. Whatever falls, and whatever fell on its missing days, a plot that isn't already affected completes no dry spell in the window of `--warn` before its possible date, or at all if it has none. That supposes that its measured days stand.
 13. Asking for warnings changes no verdict, evidence, request or exit code.
-14. A plot that names no gauge tries its gauges nearest first. It gets the same verdict, evidence and warning whether its `preferred_gauge` is blank or the file is accepted with no such column.
+14. A plot that names no gauge tries its gauges nearest first, to the metre. It gets the same verdict, evidence and warning whether its `preferred_gauge` is blank or the file is accepted with no such column.
 15. One plot's choice of gauge never changes another plot's verdict or evidence.
 16. If the definitions are accepted and have an area, every permitted gauge is inside it.
 17. A reply with an unknown name at its top gives the same report as if its request had failed.
+18. Apart from one that it names, a plot's gauges at the same distance are tried by id, whatever their direction or their order in the definitions. Distances that round to the same metre are the same.
 
 ## Other rules
 - The services are the two small APIs that README.md defines, with no sign-in. A real provider needs an adapter, or a change to src/satellite.stet and src/gauges.stet.
@@ -36,7 +37,7 @@
 - Amounts are rounded down to a millionth of a millimetre. The total that starts the rains allows for that, so it's met if it's short by less than a millionth for each day. An amount below 0 or above 2,000 mm is no data.
 - A final reading with no usable amount withdraws the preliminary one.
 - A day whose satellite readings disagree causes no request to a gauge.
-- A plot on the edge of a square belongs to the square to its north or east. Of gauges at the same distance, the first by id counts as nearer.
+- A plot on the edge of a square belongs to the square to its north or east.
 - The `use_gauges` column is required just when the file has other columns beyond the five, and the definitions have gauges. If a file is accepted without it, every plot may use the permitted gauges. A blank cell in that column is refused.
 - A heading that may be a misspelled `preferred_gauge` is named only if the header has no other fault, not even a line break. It's quoted as it was written, without the spaces around it.
 - One bad or repeated row refuses the whole plots file, and each is named. So do two columns with the same name, even ignored ones. An unknown name in the definitions is refused too.

@@ -95,8 +95,12 @@ between them. Quoted commas, doubled quotes, blank lines and CRLF endings are ac
 
 ### Naming a plot's gauge
 
-A day that the satellite missed is filled from the plot's gauges, nearest first. In the hills, the
-nearest may be over a ridge, so the optional column `preferred_gauge` can name one that suits it better:
+A day that the satellite missed is filled from the plot's gauges, nearest first. Distances that round
+to the same metre are equal, and then the first by id comes first. The test against `max_km`, and the
+distance in days.csv, don't use that rounding.
+
+In the hills, the nearest may be over a ridge, so the optional column `preferred_gauge` can name one
+that suits the plot better:
 
     plot,latitude,longitude,crop,planted,use_gauges,preferred_gauge
     A,-1.57,37.24,beans,2026-10-05,yes,valley
@@ -196,7 +200,9 @@ Proved of the evidence:
 - A plot's gauges are all those within `max_km` that both the definitions and the plot permit, and no
   others. It may name any one of those, and no other. Working out a square or a distance is only tested.
 - Its satellite square is tried first, then any gauge that it names, and then its other gauges, nearest
-  first and once each. Reading a blank cell, or a file without the column, as no choice is only tested.
+  first to the metre, by id if they tie, and once each. Rounding a distance to the metre is only tested.
+  So is reading a blank cell, or a file without the column, as no choice, and refusing a misspelled
+  heading.
 - Naming a gauge doesn't change which gauges a plot has. It's only tested that it changes no request,
   and no other plot's verdict, evidence or warning.
 - Each day has its own date's amount from one source, the first that has an amount. A source is

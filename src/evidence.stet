@@ -9,6 +9,15 @@ import ./readings { Answer, History, Reading, Settled, Status }
 pub type Source = satellite(Square) | gauge(NearGauge)
 pub data NearGauge { id: Text, km: F64 }
 
+// Gauges are ranked by this, since `km` can differ in its last digits for two that are equally far.
+fn NearGauge.metres(self) -> F64 {
+  claim @km.is_nan() or not result.is_nan()  // A NaN has no place in an order.
+
+  unrounded = @km * 1000.0
+  prove @km.is_nan() or not unrounded.is_nan()
+  unrounded.round()
+}
+
 // Whether the definitions and the plot both permit this gauge, and `km` is its distance, in reach.
 pub spec fn may_fill_gaps(near: NearGauge, plot: Plot, gauges: Gauges?) -> Bool {
   plot.may_use_gauges
@@ -18,7 +27,7 @@ pub spec fn may_fill_gaps(near: NearGauge, plot: Plot, gauges: Gauges?) -> Bool 
     and near.km <= rule.max_km
 }
 
-// Returns the gauges that may fill a plot's gaps, nearest first. A tie goes by id.
+// Returns the gauges that may fill a plot's gaps, nearest first to the metre. A tie goes by id.
 pub fn near_gauges(plot: Plot, gauges: Gauges?) -> List<NearGauge> {
   claim every near in result { may_fill_gaps(near, plot, gauges) }
 
@@ -34,7 +43,8 @@ pub fn near_gauges(plot: Plot, gauges: Gauges?) -> List<NearGauge> {
   // The order is strict, so none is listed twice.
   claim every at, later in result {
     every earlier in result[..at] {
-      earlier.km < later.km or (earlier.km == later.km and earlier.id < later.id)
+      earlier.metres() < later.metres()
+        or (earlier.metres() == later.metres() and earlier.id < later.id)
     }
   }
 
@@ -52,8 +62,9 @@ pub fn near_gauges(plot: Plot, gauges: Gauges?) -> List<NearGauge> {
   }
 
   spec unsorted = found
-  found.sort_by(near => (near.km, near.id[..]))
+  found.sort_by(near => (near.metres(), near.id[..]))
   prove every near in found { near.km <= rule.max_km }
+  prove every near in found { not near.metres().is_nan() }
   prove every near in unsorted {
     any other in found { other.id == near.id }
   }
@@ -63,11 +74,11 @@ pub fn near_gauges(plot: Plot, gauges: Gauges?) -> List<NearGauge> {
   }
 
   prove every at, later in found {
-    every earlier in found[..at] { earlier.km <= later.km }
+    every earlier in found[..at] { earlier.metres() <= later.metres() }
   }
 
   prove every at, later in found {
-    every earlier in found[..at] { earlier.km < later.km or earlier.id <= later.id }
+    every earlier in found[..at] { earlier.metres() < later.metres() or earlier.id <= later.id }
   }
 
   found

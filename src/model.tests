@@ -37,11 +37,12 @@ pub const definitions_json = `
 table Village | latitude: Str | square: Str {
   lower       | "0.01"        | "0.025:37.025"
   between     | "0.03"        | "0.025:37.025"
+  midway      | "0.065"       | "0.075:37.025"
   upper       | "0.09"        | "0.075:37.025"
 }
 
-// Each source's id and its name in the evidence, with the gauges nearest first. One gauge is too
-// far from the lower village, and one from the upper.
+// Each source's id and its name in the evidence, with the gauges nearest first, and by id if
+// they're equally far. Only the village between them is near all three.
 fn Village.sources(self) -> List<(Text, Text)> {
   satellite: (Text, Text) = (@square, "satellite {@square}")
   match self {
@@ -52,6 +53,7 @@ fn Village.sources(self) -> List<(Text, Text)> {
       ("south", "gauge south at 6.7 km"),
       ("north", "gauge north at 8.9 km"),
     ]
+    :midway => [satellite, ("middle", "gauge middle at 5.0 km"), ("north", "gauge north at 5.0 km")]
     :upper => [satellite, ("north", "gauge north at 2.2 km"), ("middle", "gauge middle at 7.8 km")]
   }
 }
