@@ -13,9 +13,7 @@ pub data NearGauge { id: Text, km: F64 }
 fn NearGauge.metres(self) -> F64 {
   claim @km.is_nan() or not result.is_nan()  // A NaN has no place in an order.
 
-  unrounded = @km * 1000.0
-  prove @km.is_nan() or not unrounded.is_nan()
-  unrounded.round()
+  (@km * 1000.0).round()
 }
 
 // Whether the definitions and the plot both permit this gauge, and `km` is its distance, in reach.
