@@ -35,11 +35,11 @@ It prints:
   outgrows a spreadsheet's 1,048,576 rows at about 11,000 plots with 92 days each, as in the example,
   and sooner in a longer season.
 
-In every sheet, a `'` goes before an id that a spreadsheet would read as a number or a formula, such as
-`007` or `=a`. It also goes before one that looks like a date, such as `MAR-14` or `2-SEP-26`: an id
-with a digit and just one run of letters, which is an English month's name, its first three letters or
-`Sept`, in any case. A spreadsheet may still change other ids, such as a month in another language. The
-printed list has no such mark.
+In every sheet, a `'` goes before an id that a spreadsheet would change as a number or run as a formula,
+such as `007` or `=a`. It also goes before one that looks like a date, such as `MAR-14` or `2-SEP-26`:
+an id with a digit and just one run of letters, which is an English month's name, its first three
+letters or `Sept`, in any case. A spreadsheet may still change other ids, such as a month in another
+language. The printed list has no such mark.
 
 A gauge's day is `final` only if its own reading is, and the satellite and every gauge that's tried
 before it sent a final reading with no usable amount. Otherwise it's `preliminary`, and a verdict that
@@ -85,9 +85,9 @@ missing, it's a range, such as `0 to 6`.
 
 A CSV file like [example/plots.csv](example/plots.csv), with the columns `plot`, `latitude`,
 `longitude`, `crop` and `planted`. The column `use_gauges` is `yes` or `no` for each plot, and
-`preferred_gauge` is described below. Other columns are ignored. A file can leave out `use_gauges` only
-if it has just the first five columns, or the definitions have no `gauges`, so that a misspelled
-heading can't be taken for permission.
+`preferred_gauge` is described below. Other columns are ignored, unless one may be a misspelling of it.
+A file can leave out `use_gauges` only if it has just the first five columns, or the definitions have no
+`gauges`, so that a misspelled heading can't be taken for permission.
 
 Each plot has to be on one line. A line break (LF or CR) inside any cell or heading refuses the file,
 even in an ignored column, since two lone `"` ditto marks read as one long note that hides the plots
@@ -150,7 +150,7 @@ definitions are refused, however near the gauge is, and each such gauge is named
     gauge "katumani" is outside the area
 
 A wrong coordinate that's inside the area, such as one that lost its minus sign, isn't noticed. Without
-`area`, none is.
+`area`, a gauge may be anywhere.
 
 ## The services
 
