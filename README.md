@@ -26,7 +26,7 @@ It prints:
       MKS-001 (maize): no dry spell in any stage (on preliminary readings)
       KTI-015 (beans): no dry spell in any stage
 
-`--through` is the last day to count, by default yesterday in Kenya. `--out` is a new folder, which gets:
+`--through` is the last day to count. It's yesterday in Kenya by default, and can't be later. `--out` is a new folder, which gets:
 
 - **plots.csv:** each plot's verdict and reason, when its rains started, and each stage's longest dry
   run. Where days are missing, those are ranges, such as `flowering 3 to 12`.
@@ -154,6 +154,8 @@ A wrong coordinate that's inside the area, such as one that lost its minus sign,
 
 ## The services
 
+A real provider needs an adapter that answers these two requests.
+
     GET $SATELLITE_URL/rainfall?squares=-1.575:37.225,-1.375:38.025&from=2026-10-01&to=2026-12-31
     {"squares": {"-1.575:37.225": [READING, …], "-1.375:38.025": []}}
 
@@ -172,6 +174,19 @@ A source whose readings for a day disagree hasn't missed that day. When its turn
 `no data`, and no later source fills it. It counts in `missing_days`, and isn't a failed request. That
 goes for preliminary readings too, unless a final one replaces them. An amount beside a null disagrees
 with it, but readings that all lack a usable amount, such as null and -9999, are an ordinary gap.
+
+## Limits that could mislead a lender
+
+- **Seed that dies after a false start isn't noticed.** Maize that gets two wet days and then 25 dry
+  ones can be unaffected, since its stages count from the rains that came later.
+- **Only the dry days inside a stage count.** A run of 20 across a stage's edge may be no dry spell.
+  Stages may overlap, so the definitions can add one that spans two.
+- **Any amount up to 2,000 mm is believed.** A service that writes 999 for a gap gives a wet day, which
+  can hide a dry spell.
+- **Failed rains count against every crop that's counted from the rains,** even if it's planted after
+  `start_between` ends and never has a dry day.
+- **A reply that leaves out one square fails for all of its squares,** which may be 25. Running again
+  won't help if that square is always left out, as one at sea may be, and the message doesn't name it.
 
 ## What's proved, and what's only tested
 
