@@ -1,7 +1,7 @@
-import ./samples { date, definitions_json }
+import ./samples { date, definitions_json, example_rules, katumani, rules_with_gauges, site }
 
 fn season_of(crop: Str, planted: Str) -> Season {
-  example = parse(definitions_json)
+  example = example_rules()
   example.season(example.crops.get(crop) else panic("no such crop"), date(planted))
 }
 
@@ -73,16 +73,12 @@ test "a season's dates are accepted, unless only some of them are in another yea
 // ## Gauges and the area
 // The example's area is from -4.9 to 5.1, and from 33.9 to 42.
 
-fn with_border_gauge(latitude: F64, longitude: F64) -> Text {
-  place = "\{\"latitude\": {latitude}, \"longitude\": {longitude}\}"
-  definitions_json.replace(`"kitui"`, "\"border\": {place}, \"kitui\"")
-}
-
 test "a gauge may be on the area's edge, and no further" {
   (latitude, is_within_rows) = each((-4.901, false), (-4.9, true), (5.1, true), (5.101, false))
   (longitude, is_within_columns) =
     each((33.899, false), (33.9, true), (42.0, true), (42.001, false))
-  expect refusal(with_border_gauge(latitude, longitude))
+  rules = rules_with_gauges([katumani, site("border", latitude, longitude)])
+  expect refusal(json.encode(rules))
     == if is_within_rows and is_within_columns {
       "accepted"
     } else {
@@ -91,8 +87,12 @@ test "a gauge may be on the area's edge, and no further" {
 }
 
 test "each gauge outside the area is named, and without an area none is" {
-  text = with_border_gauge(-1.0, 33.899)
-    .replace(`-1.583, "longitude": 37.233`, `37.233, "longitude": -1.583`)
-  expect refusal(text) == `gauge "katumani" is outside the area; gauge "border" is outside the area`
-  expect refusal(text.lines().filter(line => not line.contains(`"area"`)).join("\n")) == "accepted"
+  rules = rules_with_gauges([
+    site("katumani", 37.233, -1.583),
+    site("border", -1.0, 33.899),
+    site("kitui", -1.367, 38.011),
+  ])
+  expect refusal(json.encode(rules))
+    == `gauge "katumani" is outside the area; gauge "border" is outside the area`
+  expect refusal(json.encode(Definitions { ..rules, area: none })) == "accepted"
 }

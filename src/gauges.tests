@@ -1,5 +1,5 @@
 import ./readings { Reading, Settled }
-import ./samples { date, definitions_with_gauge, example_rules, plots_of }
+import ./samples { date, example_rules, katumani, plots_of, rules_with_gauges, valley }
 
 // Plans through 9 October, for a satellite that missed some days of that month, and sent readings
 // that disagree for others.
@@ -48,7 +48,7 @@ test "naming a gauge doesn't move its request ahead of others" {
   plots[0].preferred_gauge = "valley"
   asked = Span { first: date("2026-10-01"), last: date("2026-10-09") }
   squares = Map.of(plots, plot => (plot.location.square(), Answer { asked, history: Map() }))
-  rules = definitions.parse(definitions_with_gauge("valley"))
+  rules = rules_with_gauges([katumani, valley])
   expect plan(plots, rules.gauges, Fetched { squares }, asked.last).keys() == ["katumani", "valley"]
 }
 

@@ -8,7 +8,10 @@ import server/scenarios {
   write_file,
 }
 import ./model { Farm, Outcome, Warned, World, date_of }
-import ./samples { date, definitions_json, definitions_with_gauge, plots_header }
+import ./samples {
+  date, definitions_json, katumani, plots_header, rules_with_gauges, rules_without_gauges, site,
+  valley,
+}
 
 with scenarios
 
@@ -135,13 +138,11 @@ test "a dry spell is reported on the day that it becomes one" {
   })
 }
 
-fn permit_no_gauges() {
-  write_file("rules.json", definitions_json.cut_text(",\n  \"gauges\"").0 + "\}")
-}
+fn write_rules(rules: Definitions) { write_file("rules.json", json.encode(rules)) }
 
 test "no gauge is asked unless the definitions permit it" {
   with_services(() => {
-    permit_no_gauges()
+    write_rules(rules_without_gauges())
     expect run_command(command).stdout.contains("3 uncertain") and Peers.asked.size == 1
   })
 }
@@ -473,7 +474,7 @@ OneDayServices is Peers {
   }
 }
 
-fn permit_a_farther_gauge() { write_file("rules.json", definitions_with_gauge("far")) }
+fn permit_a_farther_gauge() { write_rules(rules_with_gauges([katumani, valley])) }
 
 // That day's cells, the plot's line in the list, and its missing, gauge and preliminary days.
 data Decided { day: Text, line: Text, counts: Text }
@@ -559,7 +560,7 @@ test "a verdict is marked if a nearer gauge's reading may be late" with Peers = 
   Peers.katumani = ""
   with_services(() => {
     permit_a_farther_gauge()
-    expect decided() == marked_from("far at 3.3 km")
+    expect decided() == marked_from("valley at 3.3 km")
   })
 }
 
@@ -576,7 +577,7 @@ fn write_choices(columns: Str, rows: [Str]) {
   }
 
   write_file("plots.csv", text)
-  write_file("rules.json", definitions_with_gauge("valley"))
+  write_rules(rules_with_gauges([katumani, valley]))
 }
 
 test "a gauge that isn't defined is refused before anything is fetched" {
@@ -590,7 +591,7 @@ test "a gauge that isn't defined is refused before anything is fetched" {
       == refusal(`in the plots, preferred_gauge: "Valley" isn't defined, on line 3`)
 
     write_choices("preferred_gauge", ["", "valley"])
-    permit_no_gauges()
+    write_rules(rules_without_gauges())
     expect run_command(command)
       == refusal(`in the plots, preferred_gauge: "valley" isn't defined, on line 3`)
     expect Peers.asked.is_empty()
@@ -649,8 +650,8 @@ test "the named gauge's reading beats a nearer gauge's final one"
 
 test "another gauge fills a day that the named one missed, and is marked if that may be late"
     with Peers = OneDayServices { satellite: "final null" } {
-  (valley, status, reason) = each(("", "preliminary", marked_spell), ("final null", "final", spell))
-  Peers.farther = valley
+  (sent, status, reason) = each(("", "preliminary", marked_spell), ("final null", "final", spell))
+  Peers.farther = sent
   a = Told { reason, day: "dry,0.00,gauge katumani at 1.6 km,{status}" }
   b = Told { reason: spell, day: "dry,0.00,gauge katumani at 1.6 km,final" }
   with_services(() => expect_told(a, b))
@@ -696,14 +697,9 @@ fn dry_only_at_a() -> OneDayServices {
 }
 
 // The only gauges are a and b, due east or west of plot A.
-fn expect_between(a_longitude: Str, b_longitude: Str, named: Str, told: Told) {
+fn expect_between(a_longitude: F64, b_longitude: F64, named: Str, told: Told) {
   write_choices(choice_columns, ["yes,{named}"])
-  rules = definitions_json
-    .replace("katumani", "a")
-    .replace("kitui", "b")
-    .replace(`-1.583, "longitude": 37.233`, "-1.57, \"longitude\": {a_longitude}")
-    .replace(`-1.367, "longitude": 38.011`, "-1.57, \"longitude\": {b_longitude}")
-  write_file("rules.json", rules)
+  write_rules(rules_with_gauges([site("a", -1.57, a_longitude), site("b", -1.57, b_longitude)]))
   run = run_command(command)
   expect run.exit_code == 0 and run.stdout.lines().has("  A (beans): {told.reason}")
   days = read_file("report/days.csv") else panic("the file wasn't saved")
@@ -711,16 +707,16 @@ fn expect_between(a_longitude: Str, b_longitude: Str, named: Str, told: Told) {
 }
 
 test "a plot midway between two gauges uses the first by id" with Peers = dry_only_at_a() {
-  (a, b) = each(("37.23", "37.25"), ("37.25", "37.23"))
+  (a, b) = each((37.23, 37.25), (37.25, 37.23))
   told = Told { reason: spell, day: "dry,0.00,gauge a at 1.1 km,final" }
   with_services(() => expect_between(a, b, "", told))
 }
 
 test "a gauge that's 11 metres nearer, or is named, comes before the first by id"
     with Peers = dry_only_at_a() {
-  (b, named) = each(("37.2499", ""), ("37.25", "b"))
+  (b, named) = each((37.2499, ""), (37.25, "b"))
   told = Told { reason: "no dry spell in any stage", day: "wet,5.00,gauge b at 1.1 km,final" }
-  with_services(() => expect_between("37.23", b, named, told))
+  with_services(() => expect_between(37.23, b, named, told))
 }
 
 // ## A gauge outside the area
@@ -731,9 +727,7 @@ test "a gauge with swapped coordinates is refused, and not left out"
     permit_a_farther_gauge()
     expect decided("right").line == "affected: {spell}"
 
-    swapped = definitions_with_gauge("valley")
-      .replace(`-1.583, "longitude": 37.233`, `37.233, "longitude": -1.583`)
-    write_file("rules.json", swapped)
+    write_rules(rules_with_gauges([site("katumani", 37.233, -1.583), valley]))
     expect run_command(command)
       == refusal(`in the definitions, gauge "katumani" is outside the area`)
   })

@@ -1,8 +1,9 @@
-import ./samples { date, definitions_json, definitions_with_gauge }
+import ./samples {
+  Site, date, example_rules, katumani, plots_header, required_header, rules_with_gauges,
+  rules_without_gauges, valley,
+}
 
-const header = "plot,latitude,longitude,crop,planted"
-
-fn parsed(text: Str) -> List<Plot> { parse(text, definitions.parse(definitions_json)) }
+fn parsed(text: Str) -> List<Plot> { parse(text, example_rules()) }
 
 fn problems_in(text: Str) -> List<Text> {
   _ = parsed(text) catch Invalid(e) { return e.problems }
@@ -18,12 +19,12 @@ test "columns are found by name, however a spreadsheet wrote them" {
   expect plots[0].id == "K-1" and plots[0].planted == date("2026-10-10")
   expect plots[0].location == Location { latitude: -1.5, longitude: 37.26341234 }
   expect not plots[0].may_use_gauges
-  expect parsed("{header}\na,0,37,maize,2026-10-10")[0].may_use_gauges
+  expect parsed("{required_header}\na,0,37,maize,2026-10-10")[0].may_use_gauges
 }
 
 test "every bad row is reported" {
   text = """
-    {header}
+    {required_header}
     a,-1.5,37.2,maize,2026-10-10
     a,-1.5,37.2,maize,2026-10-10
     b,37.2,-1.5,maize,2026-10-10
@@ -45,7 +46,7 @@ test "every bad row is reported" {
 }
 
 test "a blank permission isn't taken for a yes" {
-  expect problems_in("{header},use_gauges\na,0,37,maize,2026-10-10,").size == 1
+  expect problems_in("{plots_header}\na,0,37,maize,2026-10-10,").size == 1
 }
 
 test "a plot's no is obeyed or refused, whatever its column is called" (
@@ -55,38 +56,47 @@ test "a plot's no is obeyed or refused, whatever its column is called" (
   heading = drawn else "use_gauges"
   quoted = "\"{heading.replace(`"`, `""`)}\""
   row = "a,0,37,maize,2026-10-10"
-  text = if is_first { "{quoted},{header}\nno,{row}" } else { "{header},{quoted}\n{row},no" }
+  text = if is_first {
+    "{quoted},{required_header}\nno,{row}"
+  } else {
+    "{required_header},{quoted}\n{row},no"
+  }
+
   plots = parsed(text) catch Invalid(_) { return }
   expect not plots[0].may_use_gauges
 }
 
 test "other columns are ignored if no permission can be hiding in them" {
-  expect parsed("{header},farmer,use_gauges\na,0,37,maize,2026-10-10,Mutua,yes")[0].may_use_gauges
+  expect parsed(
+    "{required_header},farmer,use_gauges\na,0,37,maize,2026-10-10,Mutua,yes"
+  )[0].may_use_gauges
 
-  no_gauges = Definitions { ..definitions.parse(definitions_json), gauges: none }
-  expect parse("{header},farmer\na,0,37,maize,2026-10-10,Mutua", no_gauges).size == 1
+  expect parse(
+    "{required_header},farmer\na,0,37,maize,2026-10-10,Mutua",
+    rules_without_gauges(),
+  ).size == 1
 }
 
 test "a file of the wrong shape is refused" {
   expect problems_in("plot,lat,longitude,crop,planted") == ["there's no column named latitude"]
   expect problems_in("").size == 5
-  expect problems_in("{header}\na,0,37")
+  expect problems_in("{required_header}\na,0,37")
     == ["a row has a different number of cells than the header, on line 2"]
 }
 
 // ## A preferred gauge
 
-const choice_header = "{header},use_gauges,preferred_gauge"
+const choice_header = "{plots_header},preferred_gauge"
 
 test "a plot names one gauge or none, and spaces around it are ignored" {
   id = each("valley", "Upper Valley", "007", "none", "null", "NA")
-  var text = "{header},use_gauges,{each("preferred_gauge", " Preferred Gauge ")}\n"
+  var text = "{plots_header},{each("preferred_gauge", " Preferred Gauge ")}\n"
   cells: List<Text> = [id, " {id} ", "\" {id} \"", "", "  ", `""`, `" "`]
   for at, cell in cells { text.add("p{at},-1.57,37.24,beans,2026-10-05,yes,{cell}\n") }
-  plots = parse(text, definitions.parse(definitions_with_gauge(id)))
+  plots = parse(text, rules_with_gauges([katumani, Site { ..valley, id }]))
   expect plots[..3].all(plot => plot.preferred_gauge == some(id))
   expect plots[3..].all(plot => plot.preferred_gauge is none)
-  expect parsed("{header}\na,0,37,maize,2026-10-10")[0].preferred_gauge is none
+  expect parsed("{required_header}\na,0,37,maize,2026-10-10")[0].preferred_gauge is none
 }
 
 test "every row that names a gauge that it can't use is reported" {
@@ -112,16 +122,15 @@ test "every row that names a gauge that it can't use is reported" {
 }
 
 test "a gauge at exactly max_km can be named" {
-  rules = definitions.parse(definitions_json.replace(`"max_km": 10`, `"max_km": 0`))
+  rules = rules_with_gauges([katumani], max_km: 0.0)
   expect parse("{choice_header}\na,-1.583,37.233,beans,2026-10-05,yes,katumani", rules).size == 1
 }
 
 test "preferred_gauge needs use_gauges beside it, like any other column" {
-  text = "{header},preferred_gauge\na,-1.57,37.24,beans,2026-10-05,"
+  text = "{required_header},preferred_gauge\na,-1.57,37.24,beans,2026-10-05,"
   expect problems_in(text + each("", "katumani")) == [no_permission_column]
 
-  no_gauges = Definitions { ..definitions.parse(definitions_json), gauges: none }
-  expect parse(text, no_gauges).size == 1
+  expect parse(text, rules_without_gauges()).size == 1
 }
 
 fn misspelling_refused(heading: Str) -> List<Text> {
@@ -156,7 +165,7 @@ test "under any heading that mentions a gauge, a plot's choice is obeyed or the 
   column: Column,
 ) {
   heading = drawn?.text() else "preferred_gauge"
-  var headings = "{header},use_gauges".split(',').map(name => copy name)
+  var headings = "{plots_header}".split(',').map(name => copy name)
   var cells = copy cells_for("a")[..6]
   headings.insert(column, "\"{heading}\"")
   cells.insert(column, "katumani")
@@ -169,7 +178,7 @@ test "under any heading that mentions a gauge, a plot's choice is obeyed or the 
 }
 
 // Takes the headings after the first five.
-fn header_problems(others: Str) -> List<Text> { problems_in("{header},{others}") }
+fn header_problems(others: Str) -> List<Text> { problems_in("{required_header},{others}") }
 
 test header_problems {
   "Use Gauges,farmer,Preferred-GUAGE"       => misspelling_refused("Preferred-GUAGE")
@@ -188,14 +197,13 @@ test "the header's other faults come before a misspelled preferred_gauge" {
 }
 
 test "without gauges in the definitions, a heading may mention one" {
-  no_gauges = Definitions { ..definitions.parse(definitions_json), gauges: none }
-  text = "{header},prefered_gauge\nA,-1.57,37.24,beans,2026-10-05,valley"
-  expect parse(text, no_gauges).size == 1
+  text = "{required_header},prefered_gauge\nA,-1.57,37.24,beans,2026-10-05,valley"
+  expect parse(text, rules_without_gauges()).size == 1
 }
 
 // ## A plot for each line
 
-const noted_header = "{header},use_gauges,notes"
+const noted_header = "{plots_header},notes"
 
 fn cells_for(id: Str) -> List<Text> { [id, "-1.57", "37.24", "beans", "2026-10-05", "yes", "hill"] }
 
@@ -220,7 +228,7 @@ test "each line gives one plot or the file is refused, whatever the notes are" (
   notes: List<Note>,
 ) {
   ids = List.filled_by(notes.size, at => "p{at}")
-  var text = "{header},use_gauges,{heading.text}\n"
+  var text = "{plots_header},{heading.text}\n"
   for at, note in notes { text.add("{row_with(ids[at], 6, note.text)}\n") }
   plots = parsed(text) catch Invalid(_) { return }
   expect plots.map(plot => plot.id) == ids
@@ -298,9 +306,7 @@ test "a heading with a line break is named, and so is a row below it" (
 
 // In `file`, # stands for the first six headings, and * for a good plot's cells after its id.
 fn refusals(file: Str) -> List<Text> {
-  problems_in(
-    file.replace("#", "{header},use_gauges").replace("*", "-1.57,37.24,beans,2026-10-05,yes")
-  )
+  problems_in(file.replace("#", "{plots_header}").replace("*", "-1.57,37.24,beans,2026-10-05,yes"))
 }
 
 test "a line break is refused in an ignored column, at a cell's edge and in a heading" {
