@@ -10,6 +10,18 @@ fn problems_in(text: Str) -> List<Text> {
   []
 }
 
+fn line_break_on(line: Int) -> Text { "a cell has a line break, on line {line}" }
+
+const noted_header = "{plots_header},notes"
+
+// A good plot's cells, from "latitude" to "use_gauges".
+const beans = "-1.57,37.24,beans,2026-10-05,yes"
+
+// A position in `noted_header`.
+type Column = Size where it < 7
+
+fn cells_for(id: Str) -> List<Text> { "{id},{beans},hill".split(',').map(cell => copy cell) }
+
 test "columns are found by name, however a spreadsheet wrote them" {
   plots = parsed(
     "\u{feff}Farmer,Plot,Crop,Planted,Longitude,Latitude,Use gauges\r\n"
@@ -177,21 +189,21 @@ test "under any heading that mentions a gauge, a plot's choice is obeyed or the 
   }
 }
 
-// Takes the headings after the first five.
-fn header_problems(others: Str) -> List<Text> { problems_in("{required_header},{others}") }
-
-test header_problems {
-  "Use Gauges,farmer,Preferred-GUAGE"       => misspelling_refused("Preferred-GUAGE")
-  "use_gauges, Gauge Notes ,prefered_gauge" => misspelling_refused("Gauge Notes")
-  "use_gauges,gauge_notes,preferred_gauge"  => []
-  "Use Gauges,preferred_language,mortgage"  => []
-  "use_gauges,LANGUAGE,language_or_guage"   => misspelling_refused("language_or_guage")
+test "the first heading that mentions a gauge is named, unless preferred_gauge is there too" {
+  (others, problems) = each(
+    ("Use Gauges,farmer,Preferred-GUAGE", misspelling_refused("Preferred-GUAGE")),
+    ("use_gauges, Gauge Notes ,prefered_gauge", misspelling_refused("Gauge Notes")),
+    ("use_gauges,gauge_notes,preferred_gauge", []),
+    ("Use Gauges,preferred_language,mortgage", []),
+    ("use_gauges,LANGUAGE,language_or_guage", misspelling_refused("language_or_guage")),
+  )
+  expect problems_in("{required_header},{others}") == problems
 }
 
 test "the header's other faults come before a misspelled preferred_gauge" {
-  expect header_problems("prefered_gauge") == [no_permission_column]
-  expect header_problems("use_gauges,gauge,Gauge") == header_problems("use_gauges,farmer,Farmer")
-  expect header_problems("use_gauges,\"Preferred\nGauge\"") == [line_break_on(1)]
+  expect problems_in("{required_header},prefered_gauge") == [no_permission_column]
+  expect problems_in("{plots_header},gauge,Gauge") == problems_in("{plots_header},farmer,Farmer")
+  expect problems_in("{plots_header},\"Preferred\nGauge\"") == [line_break_on(1)]
   expect problems_in("plot,lat,longitude,crop,planted,use_gauges,prefered_gauge")
     == ["there's no column named latitude"]
 }
@@ -203,17 +215,11 @@ test "without gauges in the definitions, a heading may mention one" {
 
 // ## A plot for each line
 
-const noted_header = "{plots_header},notes"
-
-fn cells_for(id: Str) -> List<Text> { [id, "-1.57", "37.24", "beans", "2026-10-05", "yes", "hill"] }
-
 fn row_with(id: Str, column: Size, cell: Str) -> Text {
   var cells = cells_for(id)
   cells[column] = cell
   cells.join(",")
 }
-
-fn line_break_on(line: Int) -> Text { "a cell has a line break, on line {line}" }
 
 table Note | text: Str {
   plain    | "hill"
@@ -241,7 +247,6 @@ table LineBreak | text: Str {
   blank_line    | "\n\n"
 }
 
-type Column = Size where it < 7
 type Edge = start | middle | end
 
 data BrokenCell { column: Column, edge: Edge, line_break: LineBreak }
@@ -304,26 +309,23 @@ test "a heading with a line break is named, and so is a row below it" (
     == [line_break_on(2), line_break_on(top.count("\n") + 1)]
 }
 
-// In `file`, # stands for the first six headings, and * for a good plot's cells after its id.
-fn refusals(file: Str) -> List<Text> {
-  problems_in(file.replace("#", "{plots_header}").replace("*", "-1.57,37.24,beans,2026-10-05,yes"))
-}
-
 test "a line break is refused in an ignored column, at a cell's edge and in a heading" {
   rice = "B,-1.57,37.24,rice,2026-10-05,yes,"
-  expect refusals("#,notes\nA,*,\"by the\nriver\"\n{rice}\nC,*,\"on the\nhill\"\n")
-    == [line_break_on(2), `crop: "rice" isn't defined, on line 4`, line_break_on(5)]
-  expect refusals("#,notes\r\n\"A\r\n\",*,\r\n") == [line_break_on(2)]
-  expect refusals("#,\"notes\nA,*,\"\nB,*,\n") == [line_break_on(1)]
-  expect refusals("#,\"notes\nA,*,\"\n{rice}\n")
+  expect problems_in(
+    "{noted_header}\nA,{beans},\"by the\nriver\"\n{rice}\nC,{beans},\"on the\nhill\"\n"
+  ) == [line_break_on(2), `crop: "rice" isn't defined, on line 4`, line_break_on(5)]
+  expect problems_in("{noted_header}\r\n\"A\r\n\",{beans},\r\n") == [line_break_on(2)]
+  expect problems_in("{plots_header},\"notes\nA,{beans},\"\nB,{beans},\n") == [line_break_on(1)]
+  expect problems_in("{plots_header},\"notes\nA,{beans},\"\n{rice}\n")
     == [line_break_on(1), `crop: "rice" isn't defined, on line 3`]
 }
 
 test "a line break is named even if its row is malformed" {
-  expect refusals("#,farmer,notes\nA,*,\",hill\nB,*,Mutua,\"\n") == [line_break_on(2)]
-  expect refusals("#,notes\nA,*,\"\nB,*,\n")
+  expect problems_in("{plots_header},farmer,notes\nA,{beans},\",hill\nB,{beans},Mutua,\"\n")
+    == [line_break_on(2)]
+  expect problems_in("{noted_header}\nA,{beans},\"\nB,{beans},\n")
     == [line_break_on(2), "a quote isn't closed, on line 2"]
-  expect refusals("#,notes\nA,*,by the\rriver\nB,*,\"on the\nhill\"") == [
+  expect problems_in("{noted_header}\nA,{beans},by the\rriver\nB,{beans},\"on the\nhill\"") == [
     line_break_on(2),
     "a CR isn't followed by an LF, on line 2 (a line has to end in LF or CRLF)",
     line_break_on(3),
@@ -331,6 +333,6 @@ test "a line break is named even if its row is malformed" {
 }
 
 test "quoted commas, doubled quotes, blank lines and CRLF endings are accepted" {
-  file = "#,notes\r\nA,*,\"by the river, east\"\r\n\r\nB,*,\"\"\"\"\r\nC,*,\"a 2\"\" pipe\"\r\n"
-  expect refusals(file).is_empty()
+  file = "{noted_header}\r\nA,{beans},\"by the river, east\"\r\n\r\nB,{beans},\"\"\"\"\r\nC,{beans},\"a 2\"\" pipe\"\r\n"
+  expect problems_in(file).is_empty()
 }
