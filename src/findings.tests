@@ -1,29 +1,17 @@
 import ./crops { Crop }
-import ./dry_runs { Window }
 import ./evidence { Measurement, NearGauge }
-import ./onset
 import ./places { Square }
 import ./samples { date }
-import ./sketches
+import ./sketches { one_storm }
 
-// The rains need 20 mm on 1 to 3 October. Each stage lasts three days, and two dry ones are a
-// spell.
+// It begins on 1 October. Each stage lasts three days, and two dry ones are a spell.
 fn season() -> Season {
-  rains = onset.Rule {
-    search: Window { first: 0, end: 3 },
-    wet_mm: 1,
-    total_mm: 20,
-    over_days: 1,
-    watch_days: 0,
-    false_start_dry_days: 1,
-  }
-
   stages: List<Stage> = [
     Stage { name: "emergence", first_day: 1, last_day: 3, dry_spell_days: 2 },
     Stage { name: "flowering", first_day: 4, last_day: 6, dry_spell_days: 2 },
   ]
   crop = Crop { counted_from: :rains, stages }
-  Season { first: date("2026-10-01"), terms: Terms { rains, planted: 0, crop } }
+  Season { first: date("2026-10-01"), terms: Terms { rains: one_storm, planted: 0, crop } }
 }
 
 // The days after the sketch are still to come.

@@ -1,20 +1,11 @@
 import ./crops { CountedFrom }
 import ./dry_runs { Window }
-import ./sketches
+import ./sketches { one_storm }
 
-// The rains need 20 mm on one of days 0 to 2. Three dry days in the crop's days 3 to 6 are a spell.
+// Three dry days in the crop's days 3 to 6 are a spell.
 fn verdict_of(sketch: Str, counted_from: CountedFrom, planted: Size) -> Verdict {
-  rains = onset.Rule {
-    search: Window { first: 0, end: 3 },
-    wet_mm: 1,
-    total_mm: 20,
-    over_days: 1,
-    watch_days: 0,
-    false_start_dry_days: 1,
-  }
-
   flowering = Stage { name: "flowering", first_day: 3, last_day: 6, dry_spell_days: 3 }
-  terms = Terms { rains, planted, crop: Crop { counted_from, stages: [flowering] } }
+  terms = Terms { rains: one_storm, planted, crop: Crop { counted_from, stages: [flowering] } }
   terms.verdict(sketches.measured(sketch))
 }
 
