@@ -157,7 +157,7 @@ fn reworded(take e: cli.Error) -> cli.Error {
   cli.invalid("rainfall", "--warn must be a whole number from 1 to 30")
 }
 
-fn main() -> u8 {
+pub fn main() -> u8 {
   options = cli.read<Options>("rainfall") catch e { return cli.report(reworded(e)) }
   run(options) catch failure {
     for message in failure.messages { Log.line("rainfall: {system.unquoted_line(message)}") }
