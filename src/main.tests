@@ -172,81 +172,6 @@ test "a day ends at midnight in Kenya" {
   expect last_day(none, midnight) == date("2026-12-10")
 }
 
-// ## Replies in another format
-
-// `peer` answers as usual, but has another name for any field `renamed`, and has `before` and
-// `after` just inside its outer braces.
-shared type AlteredServices {
-  peer: Text = "",
-  renamed: Text = "",
-  before: Text = "",
-  after: Text = "",
-}
-
-AlteredServices is Peers {
-  fn respond(edit self, request: PeerRequest) -> FakeResponse {
-    [subject, first, last] = request.query.values() else return FakeResponse { status: 400 }
-    days = date(first).through(date(last))
-    var body = if request.peer == "gauges" {
-      gauge_reply(subject, days, none)
-    } else {
-      satellite_reply(subject, days)
-    }
-
-    if request.peer == @peer {
-      members = body[1..body.size - 1].replace("\"{@renamed}\":", `"other":`)
-      body = "\{{@before}{members}{@after}\}"
-    }
-
-    FakeResponse { body }
-  }
-}
-
-// Expects a run to give the report that it gives with `peer` down, and returns its messages.
-fn expect_as_if_down(peer: Str) -> Text {
-  run = run_command(command)
-  set_peer(peer, :status(503))
-  outage = run_command(command.replace("report", "outage"))
-  expect run.exit_code == 1 and run.stdout == outage.stdout
-  for file in ["plots.csv", "days.csv"] {
-    expect rows_of("report/{file}") == rows_of("outage/{file}")
-  }
-
-  run.stderr
-}
-
-test "a reply that lacks any of its fields counts as an outage" with Peers = AlteredServices {} {
-  (peer, list) = each(("satellite", "squares"), ("gauges", "readings"))
-  Peers.peer = peer
-  Peers.renamed = each(list, "date", "mm", "status")
-  with_services(() => { _ = expect_as_if_down(peer) })
-}
-
-table Service | list: Str {
-  satellite   | "squares"
-  gauges      | "readings"
-}
-
-type Position = first | last | both
-
-test "a reply with any other name at its top counts as an outage, and the name is given" (
-  service: Service,
-  drawn: Text,
-  value: json.Sample,
-  position: Position,
-) with Peers = AlteredServices {} {
-  set_time_limit(120s)
-  name = if drawn == service.list { drawn.upper_ascii() } else { drawn }
-  member = "{json.quote(name)}: {value.tree().json()}"
-  Peers.peer = service.name
-  if position is not :last { Peers.before = "{member}, " }
-  if position is not :first { Peers.after = ", {member}" }
-  message: LogLine = "the reply has an unknown name at its top: {name}"
-  with_services(() => {
-    expect expect_as_if_down(service.name).contains("{message}\n")
-  })
-}
-
 fn rows_of(file: Str) -> List<Text> {
   text = read_file(file) else panic("the file wasn't saved")
   csv.rows(text, ',').map(row => row.join("|"))
@@ -599,75 +524,6 @@ test "a gauge with swapped coordinates is refused, and not left out"
     expect run_command(command)
       == refusal(`in the definitions, gauge "katumani" is outside the area`)
   })
-}
-
-// ## Replies that say they're incomplete
-
-// Each service sends one body, whatever it's asked.
-shared type FixedServices { satellite: Text = "", gauges: Text = "", asked: List<Text> = [] }
-
-FixedServices is Peers {
-  fn respond(edit self, request: PeerRequest) -> FakeResponse {
-    @asked.push(request.peer)
-    FakeResponse { body: if request.peer == "gauges" { @gauges } else { @satellite } }
-  }
-}
-
-// Returns the member "squares", with the satellite's readings from 1 October to `last`.
-fn squares_through(last: Str) -> Text {
-  sent = date("2026-10-01").through(date("2026-{last}")).flat_map(day => {
-    if day == date(deciding_day) { return on_deciding_day("final null") }
-    [reading(day, if day.month == 11 and 10 <= day.day <= 16 { 0 } else { 8 })]
-  })
-
-  "\"squares\": \{\"{machakos}\": [{sent.join(",")}]\}"
-}
-
-// Runs plot A, expects it to be uncertain for a reply that had `name`, and returns its days.
-fn days_after_unknown(name: Str) -> List<List<Text>> {
-  write_file("plots.csv", "{plots_header}\n{beans_a.replace("no", "yes")}")
-  run = run_command(command)
-  expect run.stdout.contains("1 uncertain\n  A (beans): may have had a dry spell in flowering\n")
-  expect run.exit_code == 1 and run.stderr.contains(name)
-  cells_of("report/days.csv")
-}
-
-test "no gauge stands in for a satellite that says its reply is incomplete"
-    with Peers = FixedServices {} {
-  (last, name, value) = each(
-    ("09-30", "error", `"archive offline"`),
-    ("10-31", "next", `"/rainfall?page=2"`),
-    ("12-31", "next", "null"),
-  )
-  Peers.satellite = "\{{squares_through(last)}, \"{name}\": {value}\}"
-  wet = date("2026-10-01").through(date("2026-12-31")).map(day => reading(day, 8))
-  Peers.gauges = "\{\"readings\": [{wet.join(",")}]\}"
-  with_services(() => {
-    expect days_after_unknown(name).map(row => row[2]) == List.filled(74, "not fetched")
-    expect Peers.asked == ["satellite"]
-  })
-}
-
-test "a gauge's reply with an error isn't taken for a day that it missed"
-    with Peers = FixedServices {} {
-  Peers.satellite = "\{{squares_through("12-31")}\}"
-  Peers.gauges = `{"readings": [], "error": "logger offline"}`
-  with_services(() => {
-    expect days_after_unknown("error").filter(row => row[2] == "not fetched").map(row => row[1])
-      == [deciding_day]
-  })
-}
-
-test "an unknown name is given even if the reply has no readings" with Peers = FixedServices {} {
-  Peers.satellite = each(`{"error": "offline"}`, `{"squares": null, "error": "offline"}`)
-  with_services(() => { _ = days_after_unknown("error") })
-}
-
-test "an extra name inside a reading is ignored" with Peers = FixedServices {} {
-  Peers.satellite = "\{{squares_through("12-31").replace(`"mm"`, `"quality": "good", "mm"`)}\}"
-  Peers.gauges =
-    `{"readings": [{"date": "2026-11-13", "mm": 0, "status": "final", "quality": "good"}]}`
-  with_services(() => { expect decided().line == "affected: {spell}" })
 }
 
 // ## Warnings

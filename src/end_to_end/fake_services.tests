@@ -23,53 +23,82 @@ pub fn daily(said_on: fn(Date) -> Said) -> List<Sent> {
   date("2026-10-01").through(date("2026-12-31")).map(day => Sent { day, said: said_on(day) })
 }
 
-// ## JSON
+// ## Replies
 
-data Member { name: Text, json: Text }
+pub data Member { name: Text, json: Text }
 
-fn object(members: [Member]) -> Text {
-  "\{{members.map(member => "{json.quote(member.name)}: {member.json}").join(", ")}\}"
+// How a service departs from the format.
+pub data Quirks {
+  renamed: Text? = none,           // a field that's sent under another name
+  before: List<Member> = [],       // extra members at the top of a reply, before its own
+  after: List<Member> = [],        // and after it
+  in_readings: List<Member> = [],  // extra members in each reading
+  sends_every_date: Bool = false,  // whichever were asked for
+  body: Text? = none,              // in place of any reply
 }
 
-fn reading_json(sent: Sent) -> Text {
+// This is written out, since a json.Writer won't repeat a name.
+fn Quirks.object(self, members: [Member]) -> Text {
+  written = members.map(member => {
+    name = if @renamed == some(member.name) { "other" } else { member.name }
+    "{json.quote(name)}: {member.json}"
+  })
+
+  "\{{written.join(", ")}\}"
+}
+
+fn Quirks.reading(self, sent: Sent) -> Text {
   amount = sent.said.mm.map(mm => copy "{mm}".without_trailing_zeros()) else "null"
-  object([
+  own: List<Member> = [
     Member { name: "date", json: json.quote("{sent.day}") },
     Member { name: "mm", json: amount },
     Member { name: "status", json: json.quote(sent.said.status) },
-  ])
+  ]
+  @object(own + @in_readings)
 }
 
 // ## The services
 
 pub shared type Services {
   pub readings: Map<Text, List<Sent>> = Map(),  // by a square's name or a gauge's id
+  pub quirks: Map<Text, Quirks> = Map(),        // by "satellite" or "gauges"
   pub asked: List<Text> = [],                   // each request's squares or gauge, and its dates
 }
 
-fn Services.readings_json(self, source: Str, first: Date, last: Date) -> Text {
+// Replaces a source's readings for one day.
+pub fn Services.set_day(edit self, source: Str, day: Str, all_said: [Said]) {
+  edit own = @readings.get_or_insert(source, [])
+  own.retain(sent => sent.day != date(day))
+  for said in all_said { own.push(Sent { day: date(day), said }) }
+}
+
+fn Services.readings_json(self, source: Str, dates: [Date], quirks: Quirks) -> Text {
   all = @readings.get(source) else return "[]"
-  json.raw_list(all.filter(sent => first <= sent.day <= last).map(reading_json))
+  wanted = all.filter(sent => quirks.sends_every_date or dates.has(sent.day))
+  json.raw_list(wanted.map(sent => quirks.reading(sent)))
 }
 
 pub Services is Peers {
   fn respond(edit self, request: PeerRequest) -> FakeResponse {
-    [subject, from, to] = request.query.values() else return FakeResponse { status: 400 }
-    @asked.push("{subject} {from} {to}")
-    (first, last) = (date(from), date(to))
-    top = match (request.peer[..], request.route.join(" "), request.query.keys().join(" ")) {
+    [subject, first, last] = request.query.values() else return FakeResponse { status: 400 }
+    @asked.push("{subject} {first} {last}")
+    dates = date(first).through(date(last))
+    quirks = @quirks.get(request.peer) else Quirks {}
+    if quirks.body is some(body) { return FakeResponse { body } }
+
+    own = match (request.peer[..], request.route.join(" "), request.query.keys().join(" ")) {
       ("satellite", "GET rainfall", "squares from to") => {
         squares =
-          subject.split(',').map(name => Member { name, json: @readings_json(name, first, last) })
-        Member { name: "squares", json: object(squares) }
+          subject.split(',').map(name => Member { name, json: @readings_json(name, dates, quirks) })
+        Member { name: "squares", json: quirks.object(squares) }
       }
       ("gauges", "GET readings", "gauge from to") => Member {
         name: "readings",
-        json: @readings_json(subject, first, last),
+        json: @readings_json(subject, dates, quirks),
       }
       else => return FakeResponse { status: 404 }
     }
 
-    FakeResponse { body: object([top]) }
+    FakeResponse { body: quirks.object(quirks.before + [own] + quirks.after) }
   }
 }

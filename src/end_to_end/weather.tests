@@ -36,3 +36,14 @@ pub fn example_season() -> Services {
   ])
   Services { readings }
 }
+
+// ## One dry run
+
+// The satellite has 0 mm for Machakos from `first` to `last`, and otherwise 8. The gauges have no
+// readings.
+pub fn dry_between(first: Str, last: Str) -> Services {
+  var services = Services {}
+  services.readings[machakos] =
+    daily(day => final(if date(first) <= day <= date(last) { 0 } else { 8 }))
+  services
+}
