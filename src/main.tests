@@ -282,81 +282,6 @@ fn decided(folder: Str = "report") -> Decided {
   Decided { day: day[2..6].join("|"), line: "{plot[1]}: {reasons[0]}", counts: plot[8..].join(" ") }
 }
 
-const undecided = Decided {
-  day: "no data|||",
-  line: "uncertain: may have had a dry spell in flowering",
-  counts: "1 0 0",
-}
-
-test "a gauge's 0 doesn't make a day dry if the satellite's readings disagree"
-    with Peers = OneDayServices {} {
-  Peers.satellite =
-    each("final 12, final 13", "preliminary 12, preliminary 13", "final 12, final null")
-  with_services(() => { expect decided() == undecided })
-}
-
-test "a farther gauge doesn't stand in for one whose readings disagree"
-    with Peers = OneDayServices {} {
-  Peers.satellite = "final null"
-  Peers.katumani = "final 12, final 13"
-  with_services(() => {
-    permit_a_farther_gauge()
-    expect decided() == undecided
-  })
-}
-
-test "a final amount settles preliminary ones that disagree" with Peers = OneDayServices {} {
-  var sent: List<Text> = ["preliminary 12", "preliminary 13"]
-  sent.insert(each(0..3), "final 5")
-  Peers.satellite = sent.join(",")
-  with_services(() => {
-    expect decided() == Decided {
-      day: "wet|5.00|satellite {machakos}|final",
-      line: "unaffected: no dry spell in any stage",
-      counts: "0 0 0",
-    }
-  })
-}
-
-test "a gauge fills a day whose final readings all lack an amount" with Peers = OneDayServices {} {
-  Peers.satellite =
-    each("final null", "final null, final -9999", "preliminary 12, preliminary 13, final null")
-  with_services(() => {
-    expect decided() == Decided {
-      day: "dry|0.00|gauge katumani at 1.6 km|final",
-      line: "affected: 7 dry days in a row in flowering",
-      counts: "0 1 0",
-    }
-  })
-}
-
-fn marked_from(gauge: Str) -> Decided {
-  Decided {
-    day: "dry|0.00|gauge {gauge}|preliminary",
-    line: "affected: 7 dry days in a row in flowering (on preliminary readings)",
-    counts: "0 1 1",
-  }
-}
-
-test "a verdict that a late satellite reading overturns was marked" with Peers = OneDayServices {} {
-  Peers.satellite = ""
-  with_services(() => {
-    expect decided() == marked_from("katumani at 1.6 km")
-
-    Peers.satellite = "final 5"
-    expect decided("later").line == "unaffected: no dry spell in any stage"
-  })
-}
-
-test "a verdict is marked if a nearer gauge's reading may be late" with Peers = OneDayServices {} {
-  Peers.satellite = "final null"
-  Peers.katumani = ""
-  with_services(() => {
-    permit_a_farther_gauge()
-    expect decided() == marked_from("valley at 3.3 km")
-  })
-}
-
 // ## A preferred gauge
 // Plots A, B and so on are beans in one place, 1.6 km from katumani and 3.3 km from valley.
 
@@ -398,70 +323,7 @@ test "plots with and without a preferred gauge are accepted together" {
   })
 }
 
-test "naming a gauge changes no request" {
-  with_services(() => {
-    write_choices(choice_columns, ["yes,", "yes,"])
-    expect run_command(command.replace("report", "plain")).exit_code == 0
-    asked = replace(edit Peers.asked, [])
-
-    write_choices(choice_columns, ["yes,valley", "yes,"])
-    expect run_command(command).exit_code == 0
-    expect Peers.asked.sorted() == asked.sorted() and asked.size == 3
-  })
-}
-
-// A plot's printed reason, and its cells from "day" to "status" for the deciding day.
-data Told { reason: Text, day: Text }
-
 const spell = "7 dry days in a row in flowering"
-const marked_spell = "7 dry days in a row in flowering (on preliminary readings)"
-
-const wet_at_katumani = Told {
-  reason: "no dry spell in any stage",
-  day: "wet,5.00,gauge katumani at 1.6 km,final",
-}
-
-// A names valley, B's cell is blank, and the satellite misses the deciding day.
-fn expect_told(a: Told, b: Told, exit_code: Int = 0) {
-  write_choices(choice_columns, ["yes,valley", "yes,"])
-  run = run_command(command)
-  expect run.exit_code == exit_code
-  days = read_file("report/days.csv") else panic("the file wasn't saved")
-  for (id, told) in [("A", a), ("B", b)] {
-    expect run.stdout.lines().has("  {id} (beans): {told.reason}")
-    expect days.lines().has("{id},{deciding_day},{told.day},flowering")
-  }
-}
-
-test "the named gauge's reading beats a nearer gauge's final one"
-    with Peers = OneDayServices { satellite: "final null", katumani: "final 5" } {
-  (status, reason) = each(("final", spell), ("preliminary", marked_spell))
-  Peers.farther = "{status} 0"
-  a = Told { reason, day: "dry,0.00,gauge valley at 3.3 km,{status}" }
-  with_services(() => expect_told(a, wet_at_katumani))
-}
-
-test "another gauge fills a day that the named one missed, and is marked if that may be late"
-    with Peers = OneDayServices { satellite: "final null" } {
-  (sent, status, reason) = each(("", "preliminary", marked_spell), ("final null", "final", spell))
-  Peers.farther = sent
-  a = Told { reason, day: "dry,0.00,gauge katumani at 1.6 km,{status}" }
-  b = Told { reason: spell, day: "dry,0.00,gauge katumani at 1.6 km,final" }
-  with_services(() => expect_told(a, b))
-}
-
-test "no gauge stands in for the named one if its readings disagree"
-    with Peers = OneDayServices { satellite: "final null", katumani: "final 5" } {
-  Peers.farther = "final 0, final 5"
-  a = Told { reason: "may have had a dry spell in flowering", day: "no data,,," }
-  with_services(() => expect_told(a, wet_at_katumani))
-}
-
-test "no gauge stands in for the named one if its request fails"
-    with Peers = OneDayServices { satellite: "final null", katumani: "final 5", down: "valley" } {
-  a = Told { reason: "may have had a dry spell in flowering", day: "not fetched,,," }
-  with_services(() => expect_told(a, wet_at_katumani, exit_code: 1))
-}
 
 test "a misspelled preferred_gauge heading is refused, and doesn't lose the officer's choice"
     with Peers = OneDayServices { satellite: "final null", katumani: "final 5" } {
@@ -480,36 +342,6 @@ test "a misspelled preferred_gauge heading is refused, and doesn't lose the offi
       "in the plots, there's no column named preferred_gauge, and \"{heading}\" may be a misspelling of it"
     )
   })
-}
-
-// ## Gauges equally far
-
-fn dry_only_at_a() -> OneDayServices {
-  by_gauge = Map<Text, Text>.of_pairs([("a", "final 0"), ("b", "final 5")])
-  OneDayServices { satellite: "final null", by_gauge }
-}
-
-// The only gauges are a and b, due east or west of plot A.
-fn expect_between(a_longitude: F64, b_longitude: F64, named: Str, told: Told) {
-  write_choices(choice_columns, ["yes,{named}"])
-  write_rules(rules_with_gauges([site("a", -1.57, a_longitude), site("b", -1.57, b_longitude)]))
-  run = run_command(command)
-  expect run.exit_code == 0 and run.stdout.lines().has("  A (beans): {told.reason}")
-  days = read_file("report/days.csv") else panic("the file wasn't saved")
-  expect days.lines().has("A,{deciding_day},{told.day},flowering")
-}
-
-test "a plot midway between two gauges uses the first by id" with Peers = dry_only_at_a() {
-  (a, b) = each((37.23, 37.25), (37.25, 37.23))
-  told = Told { reason: spell, day: "dry,0.00,gauge a at 1.1 km,final" }
-  with_services(() => expect_between(a, b, "", told))
-}
-
-test "a gauge that's 11 metres nearer, or is named, comes before the first by id"
-    with Peers = dry_only_at_a() {
-  (b, named) = each((37.2499, ""), (37.25, "b"))
-  told = Told { reason: "no dry spell in any stage", day: "wet,5.00,gauge b at 1.1 km,final" }
-  with_services(() => expect_between(37.23, b, named, told))
 }
 
 // ## A gauge outside the area

@@ -1,6 +1,6 @@
 import ./samples {
-  Site, date, example_rules, katumani, plots_header, required_header, rules_with_gauges,
-  rules_without_gauges, valley,
+  Site, choice_header, date, example_rules, katumani, plots_header, required_header,
+  rules_with_gauges, rules_without_gauges, valley,
 }
 
 fn parsed(text: Str) -> List<Plot> { parse(text, example_rules()) }
@@ -97,8 +97,6 @@ test "a file of the wrong shape is refused" {
 }
 
 // ## A preferred gauge
-
-const choice_header = "{plots_header},preferred_gauge"
 
 test "a plot names one gauge or none, and spaces around it are ignored" {
   id = each("valley", "Upper Valley", "007", "none", "null", "NA")

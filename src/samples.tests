@@ -34,5 +34,6 @@ pub fn rules_with_gauges(sites: [Site], max_km: Km = 10.0) -> Definitions {
 
 pub const required_header = "plot,latitude,longitude,crop,planted"
 pub const plots_header = "{required_header},use_gauges"
+pub const choice_header = "{plots_header},preferred_gauge"
 
 pub fn plots_of(rows: Str) -> List<Plot> { plots.parse("{plots_header}\n{rows}", example_rules()) }

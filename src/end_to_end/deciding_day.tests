@@ -20,7 +20,7 @@ pub fn dry_week() -> Services {
 pub data Decided {
   verdict: Text,
   reason: Text,  // as it's printed, with any mark
-  day: Text,     // the deciding day's cells in days.csv, from "day" to "stage"
+  day: Text,     // the rest of the deciding day's line in days.csv, after its date
   counts: Text,  // its missing, gauge and preliminary days
 }
 
@@ -72,10 +72,11 @@ pub fn wet_at(gauge: Str) -> Decided {
   }
 }
 
+// The CSV writer adds the quotes, for the minus sign in the square's name.
 pub const wet_by_satellite = Decided {
   verdict: "unaffected",
   reason: "no dry spell in any stage",
-  day: "wet,5.00,satellite {machakos},final,flowering",
+  day: "wet,5.00,\"satellite {machakos}\",\"final\",\"flowering\"",
   counts: "0 0 0",
 }
 

@@ -62,6 +62,7 @@ fn Quirks.reading(self, sent: Sent) -> Text {
 pub shared type Services {
   pub readings: Map<Text, List<Sent>> = Map(),  // by a square's name or a gauge's id
   pub quirks: Map<Text, Quirks> = Map(),        // by "satellite" or "gauges"
+  pub down: List<Text> = [],                    // "satellite", or a gauge's id
   pub asked: List<Text> = [],                   // each request's squares or gauge, and its dates
 }
 
@@ -82,6 +83,8 @@ pub Services is Peers {
   fn respond(edit self, request: PeerRequest) -> FakeResponse {
     [subject, first, last] = request.query.values() else return FakeResponse { status: 400 }
     @asked.push("{subject} {first} {last}")
+    if @down.has(request.peer) or @down.has(subject) { return FakeResponse { status: 503 } }
+
     dates = date(first).through(date(last))
     quirks = @quirks.get(request.peer) else Quirks {}
     if quirks.body is some(body) { return FakeResponse { body } }
