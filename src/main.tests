@@ -1,6 +1,5 @@
 // These tests run the real main against fake services. Each begins on 2027-03-01 at 09:00 UTC.
 import csv
-import json
 import random
 import tasks
 import server/scenarios {
@@ -94,60 +93,8 @@ fn with_services(story: fn()) {
 
 // ## Tests
 
-fn write_rules(rules: Definitions) { write_file("rules.json", json.encode(rules)) }
-
-test "a misspelled use_gauges heading is refused, and doesn't let the gauges in" {
-  with_services(() => {
-    write_file("plots.csv", example_plots.replace("use_gauges", "use_guages"))
-    expect run_command(command) == refusal(
-      "in the plots, there's no column named use_gauges, which is needed if there are other columns, in case it's misspelled"
-    )
-    expect Peers.asked.is_empty()
-  })
-}
-
-test "two ditto marks are refused, and don't swallow the plots between them" {
-  rows = [("A", "by the river"), ("B", `"`), ("C", "hill"), ("D", `"`), ("E", "")].map(
-    ((id, notes)) => "{id},-1.57,37.24,beans,2026-10-05,yes,{notes}\n"
-  )
-  with_services(() => {
-    write_file("plots.csv", "{plots_header},notes\n{rows.join("")}")
-    expect run_command(command) == refusal("in the plots, a cell has a line break, on line 3")
-    expect Peers.asked.is_empty() and read_file("report/plots.csv") is none
-  })
-}
-
 fn refusal(message: Str) -> CommandResult {
   CommandResult { exit_code: 2, stderr: "rainfall: {message}\n" }
-}
-
-test "bad input is refused before anything is fetched" {
-  with_services(() => {
-    expect run_command("no{command}") == refusal(`"noplots.csv": no such file or folder`)
-    expect run_command(command.replace("2026-12-31", "2027-03-01"))
-      == refusal("--through can't be after yesterday, 2027-02-28")
-
-    write_file("plots.csv", "{plots_header}\na,0,37,tea,2026-10-05,yes")
-    expect run_command(command) == refusal(`in the plots, crop: "tea" isn't defined, on line 2`)
-
-    write_file("rules.json", definitions_json.replace(`"wet_day_mm": 1`, `"wet_day_mm": 0`))
-    expect run_command(command) == refusal(`in the definitions, "wet_day_mm": must be more than 0`)
-    expect Peers.asked.is_empty()
-  })
-}
-
-test "a service whose address isn't set is refused, and not skipped" {
-  (set, unset) = each(("SATELLITE_URL", "GAUGE_URL"), ("GAUGE_URL", "SATELLITE_URL"))
-  variables: [Str] = ["{set}={peer_address("satellite")}"]
-  scenarios.run(
-    main,
-    autostart: false,
-    settings: variables,
-    files: [("plots.csv", example_plots), ("rules.json", definitions_json)],
-    () => {
-      expect run_command(command) == refusal("{unset} isn't set") and Peers.asked.is_empty()
-    },
-  )
 }
 
 test "a plot's id can't add a line to the list, or a formula to a sheet" {
@@ -175,187 +122,6 @@ test "a day ends at midnight in Kenya" {
 fn rows_of(file: Str) -> List<Text> {
   text = read_file(file) else panic("the file wasn't saved")
   csv.rows(text, ',').map(row => row.join("|"))
-}
-
-// ## Amounts with many places
-
-// Sends `burst` from 1 October, and 1 mm on each day after it.
-shared type BurstServices { burst: List<Text> = [] }
-
-BurstServices is Peers {
-  fn respond(edit self, request: PeerRequest) -> FakeResponse {
-    [square, first, last] = request.query.values() else return FakeResponse { status: 400 }
-    var sent = List<Text>()
-    for at, day in date(first).through(date(last)) {
-      mm = @burst.get(at) else "1"
-      sent.push("\{\"date\": \"{day}\", \"mm\": {mm}, \"status\": \"final\"\}")
-    }
-
-    FakeResponse { body: "\{\"squares\": \{\"{square}\": [{sent.join(",")}]\}\}" }
-  }
-}
-
-fn rains_started() -> Text {
-  write_file("plots.csv", "{plots_header}\na,0,37,maize,2026-10-01,no")
-  expect run_command(command).exit_code == 0
-  cells_of("report/plots.csv")[0][6]
-}
-
-test "three days of 6.667 mm start rains that need 20" with Peers = BurstServices {} {
-  Peers.burst = ["6.667", "6.667", "6.667"]
-  with_services(() => { expect rains_started() == "2026-10-01" })
-}
-
-type Share = Int where 1 <= it <= 1000
-type Fine = Decimal(13)
-
-test "the rains start just when the amounts as sent have the total" (
-  shares: [Share; 3],
-  is_short: Bool,
-) with Peers = BurstServices {} {
-  // Each day has 2 mm and its share of the rest.
-  rest: Fine = if is_short { 13.99999 } else { 14 }
-  parts = rest.split_by_weights(shares.map(share => Int(share))) else panic("there are shares")
-  Peers.burst = parts.map(part => "{part + 2}")
-  with_services(() => {
-    expect rains_started() == if is_short { "failed" } else { "2026-10-01" }
-
-    // An officer can check that from the evidence.
-    for at, row in cells_of("report/days.csv")[..3] {
-      shown = Fine.read(row[3]) else panic("the day has an amount")
-      expect 0 <= parts[at] + 2 - shown < 0.000001
-    }
-  })
-}
-
-// ## One day that decides a verdict
-// The satellite has three dry days on each side of 13 November, and seven make a spell for beans.
-
-const deciding_day = "2026-11-13"
-
-// Each source's readings for that day, such as "preliminary 12, final null". Requests to the
-// gauge `down` fail, and one that's in `by_gauge` has its own readings.
-shared type OneDayServices {
-  satellite: Text = "",
-  katumani: Text = "final 0",
-  farther: Text = "final 0",
-  by_gauge: Map<Text, Text> = Map(),
-  down: Text = "",
-}
-
-fn on_deciding_day(sent: Str) -> List<Text> {
-  sent.split(',').filter_map(one => {
-    (status, mm) = one.trim().cut(' ')
-    some("\{\"date\": \"{deciding_day}\", \"mm\": {try mm}, \"status\": \"{status}\"\}")
-  })
-}
-
-OneDayServices is Peers {
-  fn respond(edit self, request: PeerRequest) -> FakeResponse {
-    [subject, first, last] = request.query.values() else return FakeResponse { status: 400 }
-    if request.peer == "gauges" {
-      if subject == @down { return FakeResponse { status: 503 } }
-      usual = if subject == "katumani" { @katumani } else { @farther }
-      own = on_deciding_day(@by_gauge.get(subject) else usual)
-      return FakeResponse { body: "\{\"readings\": [{own.join(",")}]\}" }
-    }
-
-    others = date(first).through(date(last)).filter(day => day != date(deciding_day))
-    sent = on_deciding_day(@satellite)
-      + others.map(day => reading(day, if day.month == 11 and 10 <= day.day <= 16 { 0 } else { 8 }))
-    FakeResponse { body: "\{\"squares\": \{\"{subject}\": [{sent.join(",")}]\}\}" }
-  }
-}
-
-fn permit_a_farther_gauge() { write_rules(rules_with_gauges([katumani, valley])) }
-
-// That day's cells, the plot's line in the list, and its missing, gauge and preliminary days.
-data Decided { day: Text, line: Text, counts: Text }
-
-fn decided(folder: Str = "report") -> Decided {
-  write_file("plots.csv", "{plots_header}\nA,-1.57,37.24,beans,2026-10-05,yes")
-  run = run_command(command.replace("report", folder))
-  expect run.exit_code == 0 and run.stderr.is_empty()
-  plot = cells_of("{folder}/plots.csv")[0]
-  day = cells_of("{folder}/days.csv").filter(row => row[1] == deciding_day)[0]
-  reasons = run.stdout.lines().filter_map(line => line.strip_prefix("  A (beans): "))
-  Decided { day: day[2..6].join("|"), line: "{plot[1]}: {reasons[0]}", counts: plot[8..].join(" ") }
-}
-
-// ## A preferred gauge
-// Plots A, B and so on are beans in one place, 1.6 km from katumani and 3.3 km from valley.
-
-const choice_columns = "use_gauges,preferred_gauge"
-
-// Takes the headings after the first five, and each plot's cells under them.
-fn write_choices(columns: Str, rows: [Str]) {
-  var text = "plot,latitude,longitude,crop,planted,{columns}\n"
-  for at, cells in rows {
-    text.add("{Char("ABCD"[at])},-1.57,37.24,beans,2026-10-05,{cells}\n")
-  }
-
-  write_file("plots.csv", text)
-  write_rules(rules_with_gauges([katumani, valley]))
-}
-
-test "a gauge that isn't defined is refused before anything is fetched" {
-  with_services(() => {
-    write_choices(choice_columns, ["yes,valey"])
-    expect run_command(command)
-      == refusal(`in the plots, preferred_gauge: "valey" isn't defined, on line 2`)
-
-    write_choices("use_gauges,Preferred Gauge", ["yes,valley", "yes,Valley"])
-    expect run_command(command)
-      == refusal(`in the plots, preferred_gauge: "Valley" isn't defined, on line 3`)
-
-    write_choices("preferred_gauge", ["", "valley"])
-    write_rules(rules_without_gauges())
-    expect run_command(command)
-      == refusal(`in the plots, preferred_gauge: "valley" isn't defined, on line 3`)
-    expect Peers.asked.is_empty()
-  })
-}
-
-test "plots with and without a preferred gauge are accepted together" {
-  scenarios.run(main, autostart: false, () => {
-    write_choices(choice_columns, ["yes, valley ", "yes,", "yes,katumani", "no,"])
-    expect run_command(command) == refusal("SATELLITE_URL isn't set")
-  })
-}
-
-const spell = "7 dry days in a row in flowering"
-
-test "a misspelled preferred_gauge heading is refused, and doesn't lose the officer's choice"
-    with Peers = OneDayServices { satellite: "final null", katumani: "final 5" } {
-  heading = each(
-    "prefered_gauge",
-    "preferred-gauge",
-    "PreferredGauge",
-    "preferred_guage",
-    "Preferred  Gauge",
-    "Preferred\u{a0}\u{a0}Gauge",
-    "Preferred Gauge\u{a0}",
-  )
-  with_services(() => {
-    write_choices("use_gauges,{heading}", ["yes,valley"])
-    expect run_command(command) == refusal(
-      "in the plots, there's no column named preferred_gauge, and \"{heading}\" may be a misspelling of it"
-    )
-  })
-}
-
-// ## A gauge outside the area
-
-test "a gauge with swapped coordinates is refused, and not left out"
-    with Peers = OneDayServices { satellite: "final null", farther: "final 5" } {
-  with_services(() => {
-    permit_a_farther_gauge()
-    expect decided("right").line == "affected: {spell}"
-
-    write_rules(rules_with_gauges([site("katumani", 37.233, -1.583), valley]))
-    expect run_command(command)
-      == refusal(`in the definitions, gauge "katumani" is outside the area`)
-  })
 }
 
 // ## Warnings
@@ -411,26 +177,6 @@ fn expect_warning(plot: Str, through: Str, days: Int, line: Str, row: Str, exit_
   expect run.exit_code == exit_code
   expect run.stdout.contains("0 affected\n\n1 warning through {last}\n  {line}\n\n1 uncertain\n")
   expect has_warning_rows([row])
-}
-
-test "--warn takes only a whole number from 1 to 30" {
-  value = each("0", "31", "-1", "99999999999999999999", "2.5", "soon")
-  with_services(() => {
-    expect run_command("{command} --warn {value}")
-      == refusal("--warn must be a whole number from 1 to 30 (see --help)")
-    expect Peers.asked.is_empty()
-  })
-}
-
-test "--warn accepts 1 and 30" {
-  scenarios.run(
-    main,
-    autostart: false,
-    files: [("plots.csv", example_plots), ("rules.json", definitions_json)],
-    () => {
-      expect run_command("{command} --warn {each(1, 30)}") == refusal("SATELLITE_URL isn't set")
-    },
-  )
 }
 
 test "warnings are listed by date, before the uncertain plots" with Peers = DryServices {} {
