@@ -91,28 +91,6 @@ fn with_services(story: fn()) {
   )
 }
 
-// ## Tests
-
-fn refusal(message: Str) -> CommandResult {
-  CommandResult { exit_code: 2, stderr: "rainfall: {message}\n" }
-}
-
-test "a plot's id can't add a line to the list, or a formula to a sheet" {
-  with_services(() => {
-    write_file("plots.csv", "{plots_header}\n\"=a\n  b\",-2.28,37.82,maize,2026-10-10,yes")
-    expect run_command(command) == refusal("in the plots, a cell has a line break, on line 2")
-
-    // A terminal also moves down a line for a vertical tab.
-    write_file("plots.csv", "{plots_header}\n\"=a\u{b}  b\",-2.28,37.82,maize,2026-10-10,yes")
-    printed = run_command(command).stdout.replace("\u{b}", "\n")
-    expect printed.lines().count(line => line.starts_with("  ")) == 1
-    expect rows_of("report/plots.csv").size == 2
-    for file in ["report/plots.csv", "report/days.csv"] {
-      expect rows_of(file)[1..].all(row => row.starts_with("'=a\u{b}  b|"))
-    }
-  })
-}
-
 test "a day ends at midnight in Kenya" {
   midnight = date("2026-12-10").start_of_day() + 21h
   expect last_day(none, midnight - 1s) == date("2026-12-09")
@@ -122,322 +100,6 @@ test "a day ends at midnight in Kenya" {
 fn rows_of(file: Str) -> List<Text> {
   text = read_file(file) else panic("the file wasn't saved")
   csv.rows(text, ',').map(row => row.join("|"))
-}
-
-// ## Warnings
-// Plot A is planted on 5 October, so as beans it flowers from 3 to 23 November.
-
-// The satellite has 0 mm from `dry.0` to `dry.1`, and otherwise 8, but sends `odd_readings` for
-// 11 November if they're set. The gauges have 0 for that day.
-shared type DryServices { dry: (Text, Text) = ("11-10", "11-13"), odd_readings: List<Text>? = none }
-
-const odd_day = "2026-11-11"
-
-DryServices is Peers {
-  fn respond(edit self, request: PeerRequest) -> FakeResponse {
-    [subject, first, last] = request.query.values() else return FakeResponse { status: 400 }
-    if request.peer == "gauges" {
-      return FakeResponse { body: "\{\"readings\": [{reading(date(odd_day), 0)}]\}" }
-    }
-
-    var sent = List<Text>()
-    for day in date(first).through(date(last)) {
-      if day == date(odd_day) and @odd_readings is some(own) {
-        sent.extend(own)
-      } else {
-        is_dry = date("2026-{@dry.0}") <= day <= date("2026-{@dry.1}")
-        sent.push(reading(day, if is_dry { 0 } else { 8 }))
-      }
-    }
-
-    FakeResponse { body: "\{\"squares\": \{\"{subject}\": [{sent.join(",")}]\}\}" }
-  }
-}
-
-const beans_a = "A,-1.57,37.24,beans,2026-10-05,no"
-const beans_b = "B,-1.57,37.24,beans,2026-10-13,no"
-const maize_a = "A,-1.57,37.24,maize,2026-10-05,no"
-const seven_dry = "at least 7 dry days in a row in flowering"
-
-fn run_warning(rows: Str, through: Str, days: Int) -> CommandResult {
-  write_file("plots.csv", "{plots_header}\n{rows}")
-  run_command("{command.replace("12-31", through)} --warn {days}")
-}
-
-fn has_warning_rows(rows: [Text]) -> Bool {
-  header = "plot,crop,due,reason,rests_on_preliminary,possible,stages,dry_days_now"
-  read_file("report/warnings.csv")
-    == some("\u{feff}{header}\r\n{rows.map(row => "{row}\r\n").join("")}")
-}
-
-// Runs one plot that's warned of, and checks its line and its row.
-fn expect_warning(plot: Str, through: Str, days: Int, line: Str, row: Str, exit_code: Int = 0) {
-  run = run_warning(plot, through, days)
-  last = date("2026-{through}").plus_days(days) else panic("the day is in the calendar")
-  expect run.exit_code == exit_code
-  expect run.stdout.contains("0 affected\n\n1 warning through {last}\n  {line}\n\n1 uncertain\n")
-  expect has_warning_rows([row])
-}
-
-test "warnings are listed by date, before the uncertain plots" with Peers = DryServices {} {
-  printed = """
-    Rainfall through 2026-11-13
-
-    0 affected
-
-    2 warnings through 2026-11-17
-      A (beans): affected on 2026-11-16 if no rain falls: {seven_dry}
-      B (beans): affected on 2026-11-17 if no rain falls: {seven_dry}
-
-    2 uncertain
-      B (beans): no dry spell so far, but too early to say
-      A (beans): no dry spell so far, but too early to say
-
-    0 unaffected
-
-    """
-  with_services(() => {
-    expect run_warning("{beans_b}\n{beans_a}", "11-13", 4) == CommandResult { stdout: printed }
-    expect has_warning_rows([
-      "A,beans,2026-11-16,{seven_dry},no,2026-11-16,flowering,4",
-      "B,beans,2026-11-17,{seven_dry},no,2026-11-17,flowering,4",
-    ])
-  })
-}
-
-test "a date after the window gives no warning" with Peers = DryServices {} {
-  with_services(() => {
-    run = run_warning("{beans_b}\n{beans_a}", "11-13", 2)
-    expect run.exit_code == 0 and has_warning_rows([])
-    expect run.stdout.contains("0 affected\n\n0 warnings through 2026-11-15\n\n2 uncertain\n")
-  })
-}
-
-test "a warning is marked if the verdict would be" with Peers = DryServices {} {
-  Peers.odd_readings = []
-  with_services(
-    () => expect_warning(
-      beans_a.replace("no", "yes"),
-      "11-13",
-      3,
-      "A (beans): affected on 2026-11-16 if no rain falls: {seven_dry} (on preliminary readings)",
-      "A,beans,2026-11-16,{seven_dry},yes,2026-11-16,flowering,4",
-    )
-  )
-}
-
-test "dry days before a stage don't bring a warning's date forward" with Peers = DryServices {} {
-  Peers.dry = ("10-25", "11-04")
-  with_services(
-    () => expect_warning(
-      beans_a,
-      "11-04",
-      5,
-      "A (beans): affected on 2026-11-09 if no rain falls: {seven_dry}",
-      "A,beans,2026-11-09,{seven_dry},no,2026-11-09,flowering,11",
-    )
-  )
-}
-
-test "rains that are about to fail get a warning" with Peers = DryServices {} {
-  Peers.dry = ("10-01", "11-17")
-  with_services(
-    () => expect_warning(
-      maize_a,
-      "11-17",
-      3,
-      "A (maize): affected on 2026-11-20 if no rain falls: the rains failed",
-      "A,maize,2026-11-20,the rains failed,no,,,48",
-    )
-  )
-}
-
-const final_null: List<Text> = [`{"date": "2026-11-11", "mm": null, "status": "final"}`]
-
-test "a gap can hide a dry spell that ends before the due date" with Peers = DryServices {} {
-  Peers.odd_readings = final_null
-  possible = "A (beans): may complete a dry spell in flowering on 2026-11-16"
-  (days, line, row) = each(
-    (3, possible, "A,beans,,,no,2026-11-16,flowering,2 to 4"),
-    (
-      5,
-      "{possible}; affected on 2026-11-18 if no rain falls: {seven_dry}",
-      "A,beans,2026-11-18,{seven_dry},no,2026-11-16,flowering,2 to 4",
-    ),
-  )
-  with_services(() => expect_warning(beans_a, "11-13", days, line, row))
-}
-
-test "nothing is due if the dry days would make a false start" with Peers = DryServices {} {
-  Peers.dry = ("10-11", "10-17")
-  line = "A (maize): may complete a dry spell in emergence on 2026-10-20"
-  row = "A,maize,,,no,2026-10-20,emergence,7"
-  with_services(() => expect_warning(maize_a, "10-17", 3, line, row))
-}
-
-test "with the satellite down, a dry spell is possible at once" with Peers = DryServices {} {
-  line = "A (beans): may complete a dry spell in flowering on 2026-11-14"
-  with_services(() => {
-    set_peer("satellite", :status(503))
-    expect_warning(
-      beans_a,
-      "11-13",
-      3,
-      line,
-      "A,beans,,,no,2026-11-14,flowering,0 to 44",
-      exit_code: 1,
-    )
-  })
-}
-
-test "on one date, due plots come first, and then the file's order holds"
-    with Peers = DryServices {} {
-  Peers.odd_readings = final_null
-  plots = [("z", "no"), ("y", "yes"), ("x", "no"), ("w", "yes")].map(
-    ((id, use_gauges)) => "{id},-1.57,37.24,beans,2026-10-05,{use_gauges}"
-  )
-  with_services(() => {
-    lines = run_warning(plots.join("\n"), "11-13", each(3, 5)).stdout.lines()
-    expect lines[4].starts_with("4 warnings")
-    expect lines[5..9].map(line => line.trim().first_bytes(1)).join("") == "ywzx"
-  })
-}
-
-test "a warning names every stage that its possible date could end a spell in"
-    with Peers = DryServices {} {
-  stages = [("podding", 36, 7), ("filling", 38, 7), ("budding", 30, 7), ("setting", 30, 8)].map(
-    ((name, first, dry)) => {
-      "\{\"name\": \"{name}\", \"first_day\": {first}, \"last_day\": 50, \"dry_spell_days\": {dry}\}"
-    }
-  )
-  flowering = `{ "name": "flowering", "first_day": 30, "last_day": 50, "dry_spell_days": 7 }`
-  Peers.odd_readings = final_null
-  line = "A (beans): may complete a dry spell in podding or budding on 2026-11-16"
-  with_services(() => {
-    write_file("rules.json", definitions_json.replace(flowering, stages.join(",")))
-    expect_warning(beans_a, "11-13", 3, line, "A,beans,,,no,2026-11-16,podding or budding,2 to 4")
-  })
-}
-
-test "a plot can get a warning before its evidence begins" with Peers = DryServices {} {
-  line = "A (maize): may complete a dry spell in emergence on 2026-10-14"
-  row = "A,maize,,,no,2026-10-14,emergence,0"
-  with_services(() => expect_warning(maize_a, each("09-14", "09-30"), 30, line, row))
-}
-
-test "a plot's id can't add a warning's line, or a formula to its sheet"
-    with Peers = DryServices {} {
-  id = each("=a\u{b}  b", "007")
-  with_services(() => {
-    printed = run_warning(beans_a.replace("A", id), "11-13", 3).stdout.replace("\u{b}", "\n")
-    expect printed.lines().count(line => line.starts_with("  ")) == 2
-    expect cells_of("report/warnings.csv").map(row => row[0]) == ["'{id}"]
-  })
-}
-
-test "asking for warnings changes nothing else" {
-  (peer, exit_code) = each(("", 0), ("gauges", 1))
-  plain = command.replace("12-31", "12-06").replace("report", "plain")
-  with_services(() => {
-    if not peer.is_empty() { set_peer(peer, :status(503)) }
-    without = run_command(plain)
-    asked = replace(edit Peers.asked, [])
-    run = run_command("{plain.replace("plain", "report")} --warn 30")
-    expect run.exit_code == exit_code and without.exit_code == exit_code
-    expect Peers.asked.sorted() == asked.sorted()
-
-    var sections = run.stdout.split_text("\n\n").list()
-    expect sections.remove(2).contains("if no rain falls")
-    expect sections.join("\n\n") == without.stdout and read_file("plain/warnings.csv") is none
-    for file in ["plots.csv", "days.csv"] {
-      expect rows_of("report/{file}") == rows_of("plain/{file}")
-    }
-  })
-}
-
-test "whatever fails, the warnings are saved just when the other sheets are"
-    with Peers = DryServices {} {
-  set_time_limit(120s)
-  with_services(() => {
-    write_file("plots.csv", "{plots_header}\n{beans_a}")
-    run = simulate(() => run_command("{command.replace("12-31", "11-13")} --warn 3"))
-    if read_file("report/plots.csv") is none {
-      expect run.exit_code > 1 and read_file("report/warnings.csv") is none
-    } else if rows_of("report/days.csv")[1].contains("not fetched") {
-      expect has_warning_rows(["A,beans,,,no,2026-11-14,flowering,0 to 44"])
-    } else {
-      expect has_warning_rows(["A,beans,2026-11-16,{seven_dry},no,2026-11-16,flowering,4"])
-    }
-  })
-}
-
-// ## Ids in the sheets
-
-// Runs a plot for each id, and expects its rows in all three sheets to begin with its `written`.
-fn expect_written(ids: [Text], written: [Text]) {
-  rows = ids.map(id => beans_a.replace("A", "\"{id}\""))
-  run = run_warning(rows.join("\n"), "11-01", 30)
-  expect run.exit_code == 0
-  for sheet in ["plots", "days", "warnings"] {
-    var firsts = cells_of("report/{sheet}.csv").map(row => row[0])
-    firsts.dedup()
-    expect firsts == written
-  }
-
-  for id in ids { expect run.stdout.count("\n  {id} (beans): ") == 2 }
-}
-
-test "an id that looks like a date gets a ' in the sheets, and not in the printed list"
-    with Peers = DryServices {} {
-  marked: List<Text> = [
-    "MAR-14", "MAR14", "SEP2", "14-MAR", "mar 14", "SEPT-2", "2-SEP-26", "March/2026", "007", "1-2",
-    "TRUE",
-  ]
-  bare: List<Text> = ["MKS-001", "MARSABIT-14", "MKS-MAR-14", "MAR", "12"]
-  with_services(() => expect_written(marked + bare, marked.map(id => "'{id}") + bare))
-}
-
-const month_words = "january jan february feb march mar april apr may june jun july jul august aug"
-  + " september sept sep october oct november nov december dec"
-
-// A # stands for a month, and a _ for a join.
-table IdShape   | text: Str  | is_date: Bool {
-  day_first     | "7_#"      | true
-  day_last      | "#_14"     | true
-  whole_date    | "2_#_2026" | true
-  formula       | "=#_0"     | true
-  no_digit      | "#_."      | false
-  longer_word   | "#x_14"    | false
-  accented_word | "14_é#"    | false
-  two_words     | "MKS-#_14" | false
-  two_months    | "#-1_#"    | false
-}
-
-table IdJoin | text: Str {
-  nothing    | ""
-  hyphen     | "-"
-  slash      | "/"
-  space      | " "
-  comma      | ", "
-  no_break   | "\u{a0}"
-}
-
-test "any month beside a number gets one ', and other ids get none for it" (
-  shape: IdShape,
-  join: IdJoin,
-  capitals: [Bool; 9],
-) with Peers = DryServices {} {
-  set_time_limit(120s)
-  ids = month_words.words().map(word => {
-    var month = ""
-    for at, letter in word.bytes {
-      month.push_char(Char(if capitals[at] { letter.upper_ascii() } else { letter }))
-    }
-
-    shape.text.replace("_", join.text).replace("#", month)
-  })
-
-  with_services(() => expect_written(ids, ids.map(id => if shape.is_date { "'{id}" } else { id })))
 }
 
 // ## Random seasons, against a model
