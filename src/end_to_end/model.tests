@@ -123,8 +123,9 @@ pub fn World.new(edit rng: random.Rng) -> World {
   world
 }
 
+// Returns its cells from "plot" to "use_gauges".
 pub fn Farm.csv_row(self) -> Text {
-  "{@id},{@village.latitude},37.01,{@crop},{date_of(@planted)},{@use_gauges},{@preferred_gauge}"
+  "{@id},{@village.latitude},37.01,{@crop},{date_of(@planted)},{@use_gauges}"
 }
 
 // ## The evidence
