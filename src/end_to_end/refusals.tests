@@ -1,8 +1,8 @@
 // Inputs and settings that are refused before anything is fetched.
 import server/scenarios { Peers, peer_address, read_file, run_command, write_file }
 import ../samples {
-  choice_header, katumani, plots_header, required_header, rules_with_gauges, rules_without_gauges,
-  site, valley,
+  choice_header, definitions_json, katumani, plots_header, required_header, rules_with_gauges,
+  rules_without_gauges, site, valley,
 }
 import ./deciding_day { decided, deciding_day, dry_at, dry_week }
 import ./fake_services { final }
@@ -42,6 +42,13 @@ test "bad input is refused before anything is fetched" {
 test "a service whose address isn't set is refused, and not skipped" {
   (set, unset) = each(("SATELLITE_URL", "GAUGE_URL"), ("GAUGE_URL", "SATELLITE_URL"))
   with_variables(["{set}={peer_address("satellite")}"], () => expect_refused(["{unset} isn't set"]))
+}
+
+test "--through can't be in the future" {
+  with_services(() => {
+    expect rainfall(through: "2999-12-31")
+      == refusal("--through can't be after yesterday, 2027-02-28")
+  })
 }
 
 test "--warn takes only a whole number from 1 to 30" {
@@ -94,7 +101,57 @@ test "a misspelled preferred_gauge heading is refused, and doesn't lose the offi
   })
 }
 
+test "a missing use_gauges is named before a misspelled preferred_gauge" {
+  with_services(() => {
+    write_plots(
+      ["A,-1.57,37.24,beans,2026-10-05,katumani,no"],
+      "{required_header},prefered_gauge,use_guages",
+    )
+    expect_refused([no_permission_column])
+  })
+}
+
+test "a line break or a repeated name is named before a misspelled preferred_gauge" {
+  with_services(() => {
+    write_plots(["{plot()},katumani"], "{plots_header},\"Preferred\nGauge\"")
+    expect_refused(["in the plots, a cell has a line break, on line 1"])
+
+    write_plots(["{plot()},hill,river"], "{plots_header},Gauge Notes,gauge_notes")
+    expect_refused(["in the plots, two columns have the same name, on line 1"])
+  })
+}
+
+test "the guage in language isn't a misspelling, but another beside it is" {
+  with_services(() => {
+    write_plots(["{plot()},Kamba,"], "{plots_header},LANGUAGE,language_or_guage")
+    expect_refused([misspelled("language_or_guage")])
+  })
+}
+
 // ## The plots' rows
+
+test "a row's line break is named even if a column is missing" {
+  with_services(() => {
+    write_plots(
+      ["A,-1.57,37.24,beans,2026-10-05", "\"B\nC\",-1.57,37.24,beans,2026-10-05"],
+      "plot,lat,longitude,crop,planted",
+    )
+    expect_refused([
+      "in the plots, there's no column named latitude",
+      "in the plots, a cell has a line break, on line 3",
+    ])
+  })
+}
+
+test "a repeated plot doesn't hide a gauge that's too far" {
+  with_services(() => {
+    write_plots(["{plot("A")},", "{plot("A")},", "{plot("B")},kitui"], choice_header)
+    expect_refused([
+      "in the plots, plot: repeats line 2, on line 3",
+      `in the plots, preferred_gauge: "kitui" is more than 10 km away (max_km), on line 4`,
+    ])
+  })
+}
 
 test "two ditto marks are refused, and don't swallow the plots between them" {
   notes = [("A", "by the river"), ("B", `"`), ("C", "hill"), ("D", `"`), ("E", "")]
@@ -137,6 +194,13 @@ test "plots with and without a preferred gauge are accepted together" {
 }
 
 // ## The definitions
+
+test "a misspelled name in the definitions is refused by its line" {
+  with_services(() => {
+    write_file("rules.json", definitions_json.replace(`"gauges":`, `"guages":`))
+    expect_refused(["in the definitions, line 27: guages isn't allowed here. Did you mean gauges?"])
+  })
+}
 
 test "a gauge with swapped coordinates is refused, and not left out" {
   Peers.set_day("valley", deciding_day, [final(5)])
