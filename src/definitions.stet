@@ -3,6 +3,7 @@ import json { Json }
 import time { Date, epoch_day }
 import ./crops { Crop }
 import ./dry_runs { Window }
+import ./inputs { Invalid }
 import ./onset
 import ./places { Area, Location }
 import ./rain { DayCount, Mm, max_days }
@@ -41,8 +42,6 @@ pub type GaugeId = Text where not it.is_blank(), "can't be blank"
 
 // This leaves room for the longest stages before the calendar ends, in 9999.
 pub type SeasonDates = Span where it.last.year < 9900, "must be before the year 9900"
-
-pub data Invalid { problems: List<Text> }
 
 // A mistyped place would take a gauge away from its plots, and let a farther one stand in.
 fn Definitions.gauges_outside_area(self) -> List<Text> {

@@ -12,6 +12,7 @@ import web
 import ./definitions { Definitions }
 import ./evidence { Fetched }
 import ./gauges
+import ./inputs { Invalid }
 import ./plots { Plot }
 import ./report { Report, WarnDays, Warnings }
 import ./satellite
@@ -42,8 +43,9 @@ data Failure { exit: Exit, messages: List<Text> }
 
 fn bad_input(message: Str) -> Failure { Failure { exit: :bad_input, messages: [message] } }
 
-fn bad_file(name: Str, problems: [Text]) -> Failure {
-  Failure { exit: :bad_input, messages: problems.map(problem => "in the {name}, {problem}") }
+fn bad_file(name: Str, invalid: Invalid) -> Failure {
+  messages = invalid.problems.map(problem => "in the {name}, {problem}")
+  Failure { exit: :bad_input, messages }
 }
 
 const kenya_ahead_of_utc: Duration = 3h
@@ -67,11 +69,12 @@ fn read_text(file: cli.File) -> Text {
 
 fn read_definitions(file: cli.File) -> Definitions {
   text = read_text(file)
-  definitions.parse(text) catch definitions.Invalid(e) { fail bad_file("definitions", e.problems) }
+  definitions.parse(text) catch e { fail bad_file("definitions", e) }
 }
 
 fn read_plots(file: cli.File, rules: Definitions) -> List<Plot> {
-  plots.parse(read_text(file), rules) catch plots.Invalid(e) { fail bad_file("plots", e.problems) }
+  text = read_text(file)
+  plots.parse(text, rules) catch e { fail bad_file("plots", e) }
 }
 
 // There's a client for the gauges only if the definitions permit some.

@@ -3,6 +3,7 @@ import csv
 import time { Date }
 import ./definitions { Definitions, Gauges, Season }
 import ./evidence
+import ./inputs { Invalid }
 import ./places { Latitude, Location, Longitude }
 import ./raw_rows { RawRow }
 
@@ -15,9 +16,6 @@ pub data Plot {
   preferred_gauge: Text?,
   season: Season,
 }
-
-// Has a line for each bad row, so that they can all be mended at once.
-pub data Invalid { problems: List<Text> }
 
 type Answer = yes | no
 
