@@ -3,9 +3,10 @@ import csv
 import time { Date }
 import ./definitions { Definitions, Gauges, Season }
 import ./evidence
+import ./headers { Header, optional_columns }
 import ./inputs { Invalid }
 import ./places { Latitude, Location, Longitude }
-import ./raw_rows { RawRow }
+import ./raw_rows { RawRow, has_line_break }
 
 pub data Plot {
   id: Text,
@@ -30,11 +31,6 @@ data Row {
 }
 
 Row is csv.Csv
-
-const required_columns: List<Text> = ["plot", "latitude", "longitude", "crop", "planted"]
-const optional_columns: [Str] = ["use_gauges", "preferred_gauge"]
-
-const no_permission_column = "there's no column named use_gauges, which is needed if there are other columns, in case it's misspelled"
 
 type PlotId = Text where not it.is_empty(), "can't be blank"
 
@@ -109,50 +105,8 @@ fn Row.to_plot(self, rules: Definitions) -> Plot {
   }
 }
 
-fn column_name(heading: Str) -> Text { heading.trim().lower_ascii().replace(" ", "_") }
-
-// The headings as they were written, and the columns' names that they stand for.
-data Header { headings: List<Text>, names: List<Text> }
-
-fn read_header(text: Str) -> Header {
-  var reader = csv.named_reader(text, ',')
-  headings = copy reader.names
-  reader.rename_columns(column_name)
-  Header { headings, names: reader.names }
-}
-
-// The "guage" in "language" isn't a misspelling.
-fn may_mean_preferred_gauge(heading: Str) -> Bool {
-  name = column_name(heading)
-  name != "use_gauges" and (name.contains("gauge") or name.count("guage") > name.count("language"))
-}
-
-// Returns a reader for the rows below the header.
-fn open(text: Str, rules: Definitions) -> csv.LineReader {
-  Header { headings, names } = read_header(text) catch e { fail Invalid { problems: ["{e}"] } }
-  missing = required_columns.filter(name => not names.has(name))
-  if not missing.is_empty() {
-    fail Invalid { problems: missing.map(name => "there's no column named {name}") }
-  }
-
-  // Any other column may be the plots' permissions under a wrong name.
-  has_others = names.any(name => not required_columns.has(name))
-  if rules.gauges is not none and has_others and not names.has("use_gauges") {
-    fail Invalid { problems: [no_permission_column] }
-  }
-
-  // A line break in a heading is refused along with the rows, and that comes first.
-  is_one_line = not headings.any(heading => heading.has('\n') or heading.has('\r'))
-  if rules.gauges is not none
-      and is_one_line
-      and not names.has("preferred_gauge")
-      and headings.first_where(may_mean_preferred_gauge) is some(heading) {
-    problem =
-      "there's no column named preferred_gauge, and \"{heading.trim()}\" may be a misspelling of it"
-    fail Invalid { problems: [problem] }
-  }
-
-  // A LineReader can go on after a bad row, but can't rename its columns, so it gets a new header.
+// A LineReader can go on after a bad row, but can't rename its columns, so it gets a new header.
+fn reader_for(names: [Text]) -> csv.LineReader {
   var header = csv.Writer.for_programs(','), reader = csv.named_line_reader(',')
   header.write_row(names)
   reader.max_row_bytes = Size.largest()
@@ -169,28 +123,30 @@ fn decode(edit reader: csv.LineReader, line: Str) -> Row {
   }
 }
 
-fn read_rows(take reader: csv.LineReader, rows: [RawRow], rules: Definitions) -> List<Plot> {
-  require not rows.is_empty()
-
-  // Each row but the header gives one plot.
-  claim if succeeds { result.size == rows.size - 1 }
+// Takes the rows below the header.
+fn read_rows(header: Header, rows: [RawRow], rules: Definitions) -> List<Plot> {
+  // Each row gives one plot.
+  claim if succeeds { header.problems.is_empty() and result.size == rows.size }
   claim if succeeds {
-    every raw in rows { not raw.has_line_break() }
+    every raw in rows { not has_line_break(raw.text) }
   }
 
   claim if succeeds { result.all_distinct(plot => plot.id) }
 
-  var plots = List<Plot>(), problems = List<Text>(), lines = Map<Text, Int>()
+  var reader = reader_for(header.names)
+  var plots = List<Plot>(), problems = copy header.problems, lines = Map<Text, Int>()
   for at, raw in rows {
     invariant if problems.is_empty() {
-      plots.size == max(at - 1, 0) and every done in rows[..at] { not done.has_line_break() }
+      header.problems.is_empty()
+        and plots.size == at
+        and every done in rows[..at] { not has_line_break(done.text) }
     }
 
     invariant plots.all_distinct(plot => plot.id) and every plot in plots { lines.has(plot.id) }
 
     malformed = raw.problems()
     problems.extend(malformed)
-    if at == 0 or not malformed.is_empty() { continue }
+    if not malformed.is_empty() { continue }
 
     {
       row = decode(edit reader, raw.text)
@@ -220,11 +176,6 @@ pub fn parse(text: Str, rules: Definitions) -> List<Plot> {
   }
 
   rows = raw_rows.split(text.lines())
-  reader = open(text, rules) catch Invalid(header) {
-    // Without the columns, only the malformed rows can be named. The header may be one of them.
-    malformed = rows.flat_map(raw => raw.problems())
-    fail Invalid { problems: header.problems.filter(one => not malformed.has(one)) + malformed }
-  }
-
-  read_rows(reader, rows, rules)
+  header = headers.check(text, rows, has_gauges: rules.gauges is not none)
+  read_rows(header, rows[1..], rules)
 }

@@ -3,14 +3,14 @@ import ./samples {
   rules_with_gauges, rules_without_gauges, valley,
 }
 
-fn parsed(text: Str) -> List<Plot> { parse(text, example_rules()) }
+pub fn parsed(text: Str) -> List<Plot> { parse(text, example_rules()) }
 
-fn problems_in(text: Str) -> List<Text> {
+pub fn problems_in(text: Str) -> List<Text> {
   _ = parsed(text) catch Invalid(e) { return e.problems }
   []
 }
 
-fn line_break_on(line: Int) -> Text { "a cell has a line break, on line {line}" }
+pub fn line_break_on(line: Int) -> Text { "a cell has a line break, on line {line}" }
 
 const noted_header = "{plots_header},notes"
 
@@ -18,9 +18,9 @@ const noted_header = "{plots_header},notes"
 const beans = "-1.57,37.24,beans,2026-10-05,yes"
 
 // A position in `noted_header`.
-type Column = Size where it < 7
+pub type Column = Size where it < 7
 
-fn cells_for(id: Str) -> List<Text> { "{id},{beans},hill".split(',').map(cell => copy cell) }
+pub fn cells_for(id: Str) -> List<Text> { "{id},{beans},hill".split(',').map(cell => copy cell) }
 
 test "columns are found by name, however a spreadsheet wrote them" {
   plots = parsed(
@@ -59,34 +59,6 @@ test "every bad row is reported" {
 
 test "a blank permission isn't taken for a yes" {
   expect problems_in("{plots_header}\na,0,37,maize,2026-10-10,").size == 1
-}
-
-test "a plot's no is obeyed or refused, whatever its column is called" (
-  drawn: Text?,
-  is_first: Bool,
-) {
-  heading = drawn else "use_gauges"
-  quoted = "\"{heading.replace(`"`, `""`)}\""
-  row = "a,0,37,maize,2026-10-10"
-  text = if is_first {
-    "{quoted},{required_header}\nno,{row}"
-  } else {
-    "{required_header},{quoted}\n{row},no"
-  }
-
-  plots = parsed(text) catch Invalid(_) { return }
-  expect not plots[0].may_use_gauges
-}
-
-test "other columns are ignored if no permission can be hiding in them" {
-  expect parsed(
-    "{required_header},farmer,use_gauges\na,0,37,maize,2026-10-10,Mutua,yes"
-  )[0].may_use_gauges
-
-  expect parse(
-    "{required_header},farmer\na,0,37,maize,2026-10-10,Mutua",
-    rules_without_gauges(),
-  ).size == 1
 }
 
 test "a file of the wrong shape is refused" {
@@ -134,81 +106,6 @@ test "every row that names a gauge that it can't use is reported" {
 test "a gauge at exactly max_km can be named" {
   rules = rules_with_gauges([katumani], max_km: 0.0)
   expect parse("{choice_header}\na,-1.583,37.233,beans,2026-10-05,yes,katumani", rules).size == 1
-}
-
-test "preferred_gauge needs use_gauges beside it, like any other column" {
-  text = "{required_header},preferred_gauge\na,-1.57,37.24,beans,2026-10-05,"
-  expect problems_in(text + each("", "katumani")) == [no_permission_column]
-
-  expect parse(text, rules_without_gauges()).size == 1
-}
-
-fn misspelling_refused(heading: Str) -> List<Text> {
-  ["there's no column named preferred_gauge, and \"{heading}\" may be a misspelling of it"]
-}
-
-table Affix | text: Str {
-  nothing   | ""
-  preferred | "preferred"
-  prefered  | "Prefered"
-  notes     | "notes"
-  hyphen    | "-"
-  low_line  | "_"
-  no_break  | "\u{a0}"
-  comma     | ","
-}
-
-// A heading that mentions a gauge.
-data GaugeHeading { before: [Affix; 2], is_guage: Bool, capitals: [Bool; 5], after: Affix }
-
-fn GaugeHeading.text(self) -> Text {
-  var text = @before[0].text + @before[1].text
-  for at, letter in (if @is_guage { "guage" } else { "gauge" }).bytes {
-    text.push_char(Char(if @capitals[at] { letter.upper_ascii() } else { letter }))
-  }
-
-  text + @after.text
-}
-
-test "under any heading that mentions a gauge, a plot's choice is obeyed or the heading is named" (
-  drawn: GaugeHeading?,
-  column: Column,
-) {
-  heading = drawn?.text() else "preferred_gauge"
-  var headings = "{plots_header}".split(',').map(name => copy name)
-  var cells = copy cells_for("a")[..6]
-  headings.insert(column, "\"{heading}\"")
-  cells.insert(column, "katumani")
-  text = "{headings.join(",")}\n{cells.join(",")}"
-  if heading.lower_ascii() == "preferred_gauge" {
-    expect parsed(text)[0].preferred_gauge == some("katumani")
-  } else {
-    expect problems_in(text) == misspelling_refused(heading)
-  }
-}
-
-test "the first heading that mentions a gauge is named, unless preferred_gauge is there too" {
-  (others, problems) = each(
-    ("Use Gauges,farmer,Preferred-GUAGE", misspelling_refused("Preferred-GUAGE")),
-    ("use_gauges, Gauge Notes ,prefered_gauge", misspelling_refused("Gauge Notes")),
-    ("use_gauges,gauge_notes,preferred_gauge", []),
-    ("Use Gauges,preferred_language,mortgage", []),
-    ("use_gauges,LANGUAGE,language_or_guage", misspelling_refused("language_or_guage")),
-  )
-  expect problems_in("{required_header},{others}") == problems
-}
-
-test "the header's other faults come before a misspelled preferred_gauge" {
-  expect problems_in("{required_header},prefered_gauge") == [no_permission_column]
-  expect problems_in("{plots_header},gauge,Gauge") == problems_in("{plots_header},farmer,Farmer")
-  expect problems_in("{plots_header},\"Preferred\nGauge\"") == [line_break_on(1)]
-  expect problems_in("plot,lat,longitude,crop,planted,use_gauges,prefered_gauge")
-    == ["there's no column named latitude"]
-}
-
-test "without gauges in the definitions, a heading may mention one" {
-  text = "{required_header},prefered_gauge\nA,-1.57,37.24,beans,2026-10-05,valley"
-  expect parse(text, rules_without_gauges()).size == 1
 }
 
 // ## A plot for each line
