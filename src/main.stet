@@ -11,11 +11,11 @@ import time { Date }
 import web
 import ./definitions { Definitions }
 import ./evidence { Fetched }
-import ./gauges
+import ./gauge_service
 import ./inputs { Invalid }
 import ./plots { Plot }
 import ./report { Report, WarnDays, Warnings }
-import ./satellite
+import ./satellite_service
 import ./services
 import ./sheets
 
@@ -92,9 +92,9 @@ fn connect(rules: Definitions) -> Clients {
 }
 
 fn Clients.fetch(self, all: [Plot], rules: Definitions, through: Date) -> Fetched {
-  var fetched = Fetched { squares: satellite.fetch(@satellite, all, through) }
+  var fetched = Fetched { squares: satellite_service.fetch(@satellite, all, through) }
   if @gauges is some(api) {
-    fetched.gauges = gauges.fetch(api, gauges.plan(all, rules.gauges, fetched, through))
+    fetched.gauges = gauge_service.fetch(api, all, rules.gauges, fetched, through)
   }
 
   fetched

@@ -1,13 +1,14 @@
 // What the satellite and gauge services have in common.
 import error
 import json { Json }
+import tasks
 import time { Date }
 import web
 import ./rain { Millionths, Mm }
 import ./readings { Answer, Reading, Status }
 import ./spans { Span }
 
-pub const calls_at_once = 4
+const calls_at_once = 4
 
 // Every call only reads, so it's safe to repeat after any error of the server's.
 pub fn client(url: Url) -> web.Client {
@@ -38,6 +39,28 @@ pub fn get<T: Json + Owned>(api: web.Client, path: Url, name: Str) -> T {
   }
 
   response.parse_json<T>()
+}
+
+// Sends the requests, and collects each source's answer. A request that fails is logged, in the
+// words of `lost`, and its sources are left out of the result.
+pub fn send_all<R, K: Key + Copy + Owned, E: Shown>(
+  requests: [R],
+  send: concurrent fn(R) -> List<(K, Answer)> fails E,
+  lost: concurrent fn(R) -> LogLine,
+) -> Map<K, Answer> {
+  replies = tasks.map(requests, max_tasks: calls_at_once, request => {
+    send(request) catch e {
+      Log.line("rainfall: {lost(request)}: {e}")
+      List<(K, Answer)>()
+    }
+  })
+
+  var answers = Map<K, Answer>()
+  for reply in take replies {
+    for (source, sent) in take reply { answers[source] = sent }
+  }
+
+  answers
 }
 
 // A null `mm` is some(none). One that's left out may be under another name, so it isn't a gap.

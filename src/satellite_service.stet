@@ -1,7 +1,6 @@
 // Groups plots into requests for the satellite's squares, and makes those requests.
 import error
 import json { Json }
-import tasks
 import time { Date }
 import web
 import ./places { Square }
@@ -98,19 +97,11 @@ fn Request.send(self, api: web.Client) -> List<(Square, Answer)> {
   })
 }
 
-// A request that fails is logged, and its squares are left out of the result.
+// A square whose request fails is left out of the result.
 pub fn fetch(api: web.Client, plots: [Plot], through: Date) -> Map<Square, Answer> {
-  replies = tasks.map(plan(plots, through), max_tasks: services.calls_at_once, request => {
-    request.send(api) catch e {
-      Log.line("rainfall: no satellite readings for {request.squares.size} of the squares: {e}")
-      List<(Square, Answer)>()
-    }
-  })
-
-  var answers = Map<Square, Answer>()
-  for reply in take replies {
-    for (square, answer) in take reply { answers[square] = answer }
-  }
-
-  answers
+  services.send_all(
+    plan(plots, through),
+    send: request => request.send(api),
+    lost: request => "no satellite readings for {request.squares.size} of the squares",
+  )
 }

@@ -53,13 +53,16 @@ test "naming a gauge doesn't move its request ahead of others" {
 }
 
 test "a gauge that fails is left out, and the others are kept" {
+  plots = plots_of("a,-1.57,37.24,maize,2026-10-05,yes")
   day = Span { first: date("2026-10-03"), last: date("2026-10-03") }
+  squares = Map.of(plots, plot => (plot.location.square(), Answer { asked: day, history: Map() }))
+  rule = rules_with_gauges([katumani, valley]).gauges
   body = `{"readings": [{"date": "2026-10-03", "mm": 7, "status": "preliminary"}]}`
   var http = web.FakeHttp { replies: [web.reply(404), web.reply(200, body)] }
   with Http = edit http {
-    answers =
-      fetch(services.client("https://gauges.example"), Map.of_pairs([("a", day), ("b", day)]))
-    expect answers.keys() == ["b"] and answers.values()[0].asked == day
+    api = services.client("https://gauges.example")
+    answers = fetch(api, plots, rule, Fetched { squares }, day.last)
+    expect answers.keys() == ["valley"] and answers.values()[0].asked == day
     expect answers.values()[0].history
       == Map.of_pairs([(day.first, Settled { status: :preliminary, amount: :agreed(7) })])
   }

@@ -1,6 +1,5 @@
 // Asks the gauge service about the days that the satellite missed.
 import json { Json }
-import tasks
 import time { Date }
 import web
 import ./definitions { Gauges }
@@ -28,7 +27,7 @@ fn satellite_gaps(plot: Plot, fetched: Fetched, through: Date) -> Span? {
 }
 
 // Returns the dates to ask of each gauge that may fill a gap.
-pub fn plan(plots: [Plot], rule: Gauges?, fetched: Fetched, through: Date) -> Map<Text, Span> {
+fn plan(plots: [Plot], rule: Gauges?, fetched: Fetched, through: Date) -> Map<Text, Span> {
   // Every gauge that a plot may use is asked about all of that plot's gaps.
   claim every plot in plots {
     every near in near_gauges(plot, rule) {
@@ -74,20 +73,18 @@ fn ask(api: web.Client, id: Str, span: Span) -> Answer {
   services.answer(span, reply.readings)
 }
 
-// A request that fails is logged, and its gauge is left out of the result.
-pub fn fetch(api: web.Client, wanted: Map<Text, Span>) -> Map<Text, Answer> {
-  requests = wanted.entry_list()
-  replies = tasks.map(requests, max_tasks: services.calls_at_once, request => {
-    some(ask(api, request.key, request.value)) catch e {
-      Log.line("rainfall: no readings from gauge {request.key}: {e}")
-      none
-    }
-  })
-
-  var answers = Map<Text, Answer>()
-  for at, reply in take replies {
-    if reply is some(found) { answers[requests[at].key] = found }
-  }
-
-  answers
+// Fetches the readings that may fill the satellite's gaps. A gauge whose request fails is left out
+// of the result.
+pub fn fetch(
+  api: web.Client,
+  plots: [Plot],
+  rule: Gauges?,
+  fetched: Fetched,
+  through: Date,
+) -> Map<Text, Answer> {
+  services.send_all(
+    plan(plots, rule, fetched, through).entry_list(),
+    send: request => [(request.key, ask(api, request.key, request.value))],
+    lost: request => "no readings from gauge {request.key}",
+  )
 }
