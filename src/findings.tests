@@ -1,5 +1,6 @@
 import ./crops { Crop }
-import ./evidence { Measurement, NearGauge }
+import ./evidence { Measurement }
+import ./gauges { NearGauge }
 import ./places { Square }
 import ./samples { date }
 import ./sketches { one_storm }

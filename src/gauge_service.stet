@@ -3,7 +3,8 @@ import json { Json }
 import time { Date }
 import web
 import ./definitions { Gauges }
-import ./evidence { Fetched, NearGauge, Source, near_gauges }
+import ./evidence { Fetched, Source }
+import ./gauges { NearGauge, near_gauges }
 import ./plots { Plot }
 import ./readings { Answer }
 import ./services { SentReading }

@@ -2,7 +2,6 @@
 import csv
 import time { Date }
 import ./definitions { Definitions, Gauges, Season }
-import ./evidence
 import ./headers { Header, optional_columns }
 import ./inputs { Invalid }
 import ./places { Latitude, Location, Longitude }
@@ -16,6 +15,14 @@ pub data Plot {
   may_use_gauges: Bool,
   preferred_gauge: Text?,
   season: Season,
+}
+
+// Whether the plot and the definitions both permit this gauge, and it's in reach.
+pub spec fn Plot.can_use(self, id: Text, gauges: Gauges?) -> Bool {
+  @may_use_gauges
+    and gauges is some(rule)
+    and rule.permitted.get(id) is some(place)
+    and @location.km_to(place) <= rule.max_km
 }
 
 type Answer = yes | no
@@ -76,12 +83,8 @@ fn Row.to_plot(self, rules: Definitions) -> Plot {
       and result.season == rules.season(crop, @planted)
   }
 
-  // A choice that's accepted is never ignored: that gauge is the first source after the satellite.
-  claim if succeeds
-      and @preferred_gauge is some(named)
-      and evidence.sources_of(result, rules.gauges) returns sources {
-    sources.get(1) is some(:gauge(first)) and first.id == named
-  }
+  // It names only a gauge that it can use.
+  claim if succeeds and @preferred_gauge is some(named) { result.can_use(named, rules.gauges) }
 
   crop = rules.crops.get(@crop) else fail BadRow { reason: "crop: \"{@crop}\" isn't defined" }
   if not rules.planting.has(@planted) {
