@@ -1,189 +1,17 @@
 // Chooses the one source for each of a plot's days.
 import time { Date, epoch_day }
 import ./definitions { Gauges, Season }
-import ./gauges { NearGauge, may_fill_gaps, ranked_gauges }
-import ./places { Square }
+import ./fetched { Fetched, Source }
+import ./gauges { may_fill_gaps, ranked_gauges }
 import ./plots { Plot }
 import ./rain { Mm, only_fills_gaps }
-import ./readings { Answer, History, Reading, Settled, Status }
-
-pub type Source = satellite(Square) | gauge(NearGauge)
-
-// What the services sent. A source that couldn't be fetched has no entry.
-pub data Fetched { squares: Map<Square, Answer>, gauges: Map<Text, Answer> = Map() }
-
-pub fn Fetched.answer(self, source: Source) -> read Answer? {
-  match source {
-    :satellite(square) => @squares.get(square)
-    :gauge(near) => @gauges.get(near.id)
-  }
-}
-
-// Returns a source's readings, if it answered a request that had this date.
-fn Fetched.history(self, source: Source, date: Date) -> read History? {
-  // The claims below rely on this one: the readings are that source's own, and it was asked.
-  spec sent = match source {
-    :satellite(square) => @squares.get(square)
-    :gauge(near) => @gauges.get(near.id)
-  }
-
-  claim (result is not none) == (sent is some(own) and own.asked.first <= date <= own.asked.last)
-  claim if result is some(history) { sent is some(own) and identical(history, own.history) }
-
-  answer = try @answer(source)
-  if answer.asked.has(date) { answer.history } else { none }
-}
-
-// Returns what a source said of a date that it was asked for. A day that it left out may be late.
-pub fn Fetched.settled(self, source: Source, date: Date) -> Settled? {
-  history = try @history(source, date)
-  history.get(date) else Settled { status: :preliminary, amount: :gap }
-}
+import ./readings { Reading, Status }
 
 // `source` is a position in the plot's list of sources. The day is final only if that source and
 // every better one sent a final reading, since any of them may yet send an amount otherwise.
 pub data Measurement { source: Size, mm: Mm, status: Status }
 
 pub type Day = measured(Measurement) | no_data | not_fetched | to_come
-
-// Whether a source was asked for this date, and answered with no amount.
-pub spec fn Fetched.lacks(self, source: Source, date: Date) -> Bool {
-  history = @history(source, date) else return false
-  reading = history.get(date) else return true
-  reading.amount is :gap
-}
-
-spec fn Fetched.disputes(self, source: Source, date: Date) -> Bool {
-  @history(source, date) is some(history)
-    and history.get(date) is some(reading)
-    and reading.amount is :disputed
-}
-
-spec fn Fetched.is_final(self, source: Source, date: Date) -> Bool {
-  @history(source, date) is some(history)
-    and history.get(date) is some(reading)
-    and reading.status is :final
-}
-
-// Takes the first source that has an amount. It doesn't look past one whose readings disagree, or
-// one that couldn't be fetched or wasn't asked for this date, which may say otherwise.
-fn Fetched.day(self, sources: [Source], date: Date) -> Day {
-  claim if result is :measured(used) {
-    used.source < sources.size
-      and @history(sources[used.source], date) is some(history)
-      and history.get(date) is some(reading)
-      and reading.amount == :agreed(used.mm)
-      and every better in sources[..used.source] { @lacks(better, date) }
-  }
-
-  claim if result is :measured(used) {
-    (used.status is :final) == every at in 0..=used.source { @is_final(sources[at], date) }
-  }
-
-  spec is_disputed = any at, source in sources {
-    @disputes(source, date) and every better in sources[..at] { @lacks(better, date) }
-  }
-
-  claim (result is :no_data) == (is_disputed or every source in sources { @lacks(source, date) })
-  claim if result is not :measured(_) | :no_data {
-    result is :not_fetched and any at, source in sources {
-      @history(source, date) is none and every better in sources[..at] { @lacks(better, date) }
-    }
-  }
-
-  var status = Status.final
-  for position, source in sources {
-    invariant (status is :final) == every at in 0..position { @is_final(sources[at], date) }
-
-    reading = @settled(source, date) else return :not_fetched
-    if reading.status is :preliminary { status = :preliminary }
-    match reading.amount {
-      :agreed(mm) => return :measured(Measurement { source: position, mm, status })
-      :disputed => return :no_data
-      :gap => {}
-    }
-  }
-
-  :no_data
-}
-
-// If the readings that a source sent disagree, only a better source can measure the day.
-pub proof fn nothing_stands_in_for_readings_that_disagree(
-  fetched: Fetched,
-  sources: [Source],
-  position: Size,
-  sent: [Reading],
-  date: Date,
-) {
-  require position < sources.size, readings.disagree(sent, date)
-
-  claim if fetched.history(sources[position], date) is some(history)
-      and identical(history, readings.settle(sent))
-      and fetched.day(sources, date) is :measured(used) {
-    used.source < position
-  }
-}
-
-pub proof fn an_outage_only_hides_days(
-  some_down: Fetched,
-  all_up: Fetched,
-  sources: [Source],
-  date: Date,
-) {
-  require every source in sources {
-    some_down.history(source, date) is none
-      or identical(some_down.history(source, date), all_up.history(source, date))
-  }
-
-  claim some_down.day(sources, date) is :not_fetched
-    or some_down.day(sources, date) == all_up.day(sources, date)
-}
-
-// Whether two runs got the same reading wherever both got an answer. They may have asked for
-// different dates, since an outage of the satellite changes what the gauges are asked.
-pub spec fn Fetched.agrees_with(self, other: Fetched) -> Bool {
-  every source: Source {
-    every date: Date {
-      if @history(source, date) is some(ours) and other.history(source, date) is some(theirs) {
-        ours.get(date) == theirs.get(date)
-      }
-    }
-  }
-}
-
-proof fn runs_agree_on_a_day_that_both_fetched(
-  one: Fetched,
-  other: Fetched,
-  sources: [Source],
-  date: Date,
-) {
-  require one.agrees_with(other)
-
-  claim one.day(sources, date) is :not_fetched
-    or other.day(sources, date) is :not_fetched
-    or one.day(sources, date) == other.day(sources, date)
-}
-
-// Whether a later run got the same final readings, wherever both got an answer. A day that had no
-// final reading may have become anything.
-pub spec fn Fetched.is_revised_by(self, later: Fetched) -> Bool {
-  every source: Source {
-    every date: Date {
-      if @history(source, date) is some(ours) and later.history(source, date) is some(theirs) {
-        if @is_final(source, date) { ours.get(date) == theirs.get(date) }
-      }
-    }
-  }
-}
-
-proof fn a_final_day_stands(earlier: Fetched, later: Fetched, sources: [Source], date: Date) {
-  require earlier.is_revised_by(later)
-
-  claim if earlier.day(sources, date) is :measured(used) and used.status is :final {
-    later.day(sources, date) is :not_fetched
-      or later.day(sources, date) == earlier.day(sources, date)
-  }
-}
 
 // A plot's sources, best first, and each day of its season.
 pub data Evidence { sources: List<Source>, days: List<Day> }
@@ -206,29 +34,74 @@ pub fn sources_of(plot: Plot, gauges: Gauges?) -> List<Source> {
   sources
 }
 
+// Takes the first source that has an amount. It doesn't look past one whose readings disagree, or
+// one that couldn't be fetched or wasn't asked for this date, which may say otherwise.
+fn day_from(fetched: Fetched, sources: [Source], date: Date) -> Day {
+  claim if result is :measured(used) {
+    used.source < sources.size
+      and fetched.history(sources[used.source], date) is some(history)
+      and history.get(date) is some(reading)
+      and reading.amount == :agreed(used.mm)
+      and every better in sources[..used.source] { fetched.lacks(better, date) }
+  }
+
+  claim if result is :measured(used) {
+    (used.status is :final) == every at in 0..=used.source { fetched.is_final(sources[at], date) }
+  }
+
+  spec is_disputed = any at, source in sources {
+    fetched.disputes(source, date) and every better in sources[..at] { fetched.lacks(better, date) }
+  }
+
+  claim (result is :no_data)
+    == (is_disputed or every source in sources { fetched.lacks(source, date) })
+  claim if result is not :measured(_) | :no_data {
+    result is :not_fetched and any at, source in sources {
+      fetched.history(source, date) is none
+        and every better in sources[..at] { fetched.lacks(better, date) }
+    }
+  }
+
+  var status = Status.final
+  for position, source in sources {
+    invariant (status is :final) == every at in 0..position { fetched.is_final(sources[at], date) }
+
+    reading = fetched.settled(source, date) else return :not_fetched
+    if reading.status is :preliminary { status = :preliminary }
+    match reading.amount {
+      :agreed(mm) => return :measured(Measurement { source: position, mm, status })
+      :disputed => return :no_data
+      :gap => {}
+    }
+  }
+
+  :no_data
+}
+
 // Whether each of a season's positions has its own date's reading, unless that's after `through`.
 pub spec fn Evidence.is_from(self, fetched: Fetched, season: Season, through: Date) -> Bool {
   @days.size == season.terms.days_needed() and every position, day in @days {
     date = season.date_at(position)
-    if date > through { day is :to_come } else { day == fetched.day(@sources, date) }
+    if date > through { day is :to_come } else { day == day_from(fetched, @sources, date) }
   }
 }
 
-pub fn Fetched.evidence(self, plot: Plot, gauges: Gauges?, through: Date) -> Evidence {
+pub fn evidence_from(fetched: Fetched, plot: Plot, gauges: Gauges?, through: Date) -> Evidence {
   claim identical(result.sources, sources_of(plot, gauges))
-  claim result.is_from(self, plot.season, through)
+  claim result.is_from(fetched, plot.season, through)
 
   // A gauge is never used without permission, or unless the satellite said that it had no amount.
   claim every position, day in result.days {
     if day is :measured(used) and result.sources[used.source] is :gauge(near) {
       may_fill_gaps(near, plot, gauges)
-        and @lacks(:satellite(plot.location.square()), plot.season.date_at(position))
+        and fetched.lacks(:satellite(plot.location.square()), plot.season.date_at(position))
     }
   }
 
   sources = sources_of(plot, gauges)
   dates = plot.season.dates()
-  days = dates.map(date => if date > through { Day.to_come } else { @day(sources, date) })
+  days =
+    dates.map(date => if date > through { Day.to_come } else { day_from(fetched, sources, date) })
   Evidence { sources, days }
 }
 
@@ -258,6 +131,59 @@ pub fn Evidence.final_amounts(self) -> List<Mm?> {
   })
 }
 
+// ## What's proved of the evidence
+
+// If the readings that a source sent disagree, only a better source can measure the day.
+pub proof fn nothing_stands_in_for_readings_that_disagree(
+  fetched: Fetched,
+  sources: [Source],
+  position: Size,
+  sent: [Reading],
+  date: Date,
+) {
+  require position < sources.size, readings.disagree(sent, date)
+
+  claim if fetched.history(sources[position], date) is some(history)
+      and identical(history, readings.settle(sent))
+      and day_from(fetched, sources, date) is :measured(used) {
+    used.source < position
+  }
+}
+
+// Losing some answers, and changing no other, can only turn a day to "not fetched". In particular,
+// it never lets a later source measure a day that wasn't fetched before.
+pub proof fn an_outage_only_hides_days(
+  some_down: Fetched,
+  all_up: Fetched,
+  sources: [Source],
+  date: Date,
+) {
+  require every source in sources {
+    some_down.history(source, date) is none
+      or identical(some_down.history(source, date), all_up.history(source, date))
+  }
+
+  claim day_from(some_down, sources, date) is :not_fetched
+    or day_from(some_down, sources, date) == day_from(all_up, sources, date)
+}
+
+// The proof above needs one run's answers to be among the other's. In two real runs, each may have
+// answers that the other lacks, so this one supposes less, and lets either day be "not fetched".
+// It's the one that the proof about verdicts builds on.
+proof fn runs_agree_on_a_day_that_both_fetched(
+  one: Fetched,
+  other: Fetched,
+  sources: [Source],
+  date: Date,
+) {
+  require one.agrees_with(other)
+
+  claim day_from(one, sources, date) is :not_fetched
+    or day_from(other, sources, date) is :not_fetched
+    or day_from(one, sources, date) == day_from(other, sources, date)
+}
+
+// A run that fetched every day has each amount that a run with an outage has.
 pub proof fn a_complete_run_only_fills_gaps(
   some_down: Fetched,
   partial: Evidence,
@@ -284,6 +210,17 @@ pub proof fn a_complete_run_only_fills_gaps(
   }
 }
 
+// A later run measures a final day in just the same way, if it fetches it.
+proof fn a_final_day_stands(earlier: Fetched, later: Fetched, sources: [Source], date: Date) {
+  require earlier.is_revised_by(later)
+
+  claim if day_from(earlier, sources, date) is :measured(used) and used.status is :final {
+    day_from(later, sources, date) is :not_fetched
+      or day_from(later, sources, date) == day_from(earlier, sources, date)
+  }
+}
+
+// So a later run that fetched every day has each final amount of an earlier one.
 pub proof fn a_revised_run_keeps_the_final_amounts(
   earlier: Fetched,
   first: Evidence,

@@ -1,5 +1,5 @@
 import ./gauges { four_gauges, plot }
-import ./readings { Reading }
+import ./readings { Answer }
 import ./samples { date }
 import ./sketches
 import ./spans { Span }
@@ -28,7 +28,7 @@ fn all_up() -> Fetched {
 }
 
 fn first_days(fetched: Fetched, of: Plot = plot()) -> List<Day> {
-  copy fetched.evidence(of, four_gauges(), date("2026-10-04")).days[..5]
+  copy evidence_from(fetched, of, four_gauges(), date("2026-10-04")).days[..5]
 }
 
 fn from_source(source: Size, mm: Mm) -> Day {

@@ -4,8 +4,10 @@ import ./crops { Stage }
 import ./definitions { Gauges, Season }
 import ./dry_runs { longest }
 import ./evidence {
-  Day, Evidence, Fetched, a_complete_run_only_fills_gaps, a_revised_run_keeps_the_final_amounts,
+  Day, Evidence, a_complete_run_only_fills_gaps, a_revised_run_keeps_the_final_amounts,
+  evidence_from,
 }
+import ./fetched { Fetched }
 import ./onset
 import ./plots { Plot }
 import ./rain { Extremes, Mm, could_be, extremes, extremes_surround_the_truth }
@@ -204,15 +206,15 @@ pub proof fn an_outage_cannot_change_a_definite_verdict(
 ) {
   require some_down.agrees_with(all_up)
 
-  claim if some_down.evidence(plot, gauges, through) returns partial
-      and all_up.evidence(plot, gauges, through) returns complete
+  claim if evidence_from(some_down, plot, gauges, through) returns partial
+      and evidence_from(all_up, plot, gauges, through) returns complete
       and not complete.days.has(:not_fetched) {
     verdict = plot.season.terms.verdict(partial.amounts())
     verdict is :uncertain or verdict == plot.season.terms.verdict(complete.amounts())
   }
 
-  if some_down.evidence(plot, gauges, through) returns partial
-      and all_up.evidence(plot, gauges, through) returns complete
+  if evidence_from(some_down, plot, gauges, through) returns partial
+      and evidence_from(all_up, plot, gauges, through) returns complete
       and not complete.days.has(:not_fetched) {
     a_complete_run_only_fills_gaps(some_down, partial, all_up, complete, plot.season, through)
     verdicts.filling_gaps_keeps_a_definite_verdict(
@@ -312,8 +314,8 @@ pub proof fn later_readings_cannot_overturn_an_unmarked_verdict(
 
   require earlier.is_revised_by(later), through <= later_through
 
-  claim if earlier.evidence(plot, gauges, through) returns first
-      and later.evidence(plot, gauges, later_through) returns revised
+  claim if evidence_from(earlier, plot, gauges, through) returns first
+      and evidence_from(later, plot, gauges, later_through) returns revised
       and not revised.days.has(:not_fetched)
       and assess(plot.season, first) returns found {
     found.verdict is :uncertain
@@ -322,8 +324,8 @@ pub proof fn later_readings_cannot_overturn_an_unmarked_verdict(
   }
 
   // Both runs have all of the first one's final amounts, and those alone give its verdict.
-  if earlier.evidence(plot, gauges, through) returns first
-      and later.evidence(plot, gauges, later_through) returns revised
+  if evidence_from(earlier, plot, gauges, through) returns first
+      and evidence_from(later, plot, gauges, later_through) returns revised
       and not revised.days.has(:not_fetched) {
     a_revised_run_keeps_the_final_amounts(
       earlier, first, later, revised, plot.season, through, later_through,

@@ -3,7 +3,7 @@ import json { Json }
 import time { Date }
 import web
 import ./definitions { Gauges }
-import ./evidence { Fetched, Source }
+import ./fetched { Fetched, Source }
 import ./gauges { NearGauge, near_gauges }
 import ./plots { Plot }
 import ./readings { Answer }

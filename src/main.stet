@@ -10,7 +10,7 @@ import system
 import time { Date }
 import web
 import ./definitions { Definitions }
-import ./evidence { Fetched }
+import ./fetched { Fetched }
 import ./gauge_service
 import ./inputs { Invalid }
 import ./plots { Plot }

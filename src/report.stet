@@ -2,7 +2,8 @@
 import printf
 import time { Date }
 import ./definitions { Gauges }
-import ./evidence { Evidence, Fetched }
+import ./evidence { Evidence, evidence_from }
+import ./fetched { Fetched }
 import ./findings { Finding }
 import ./plots { Plot }
 import ./spans { Span }
@@ -20,7 +21,7 @@ pub type Report {
   // Each plot has its own finding, from its own evidence.
   claim every entry in @entries {
     entry.finding
-      == findings.assess(entry.plot.season, @fetched.evidence(entry.plot, @gauges, @through))
+      == findings.assess(entry.plot.season, evidence_from(@fetched, entry.plot, @gauges, @through))
   }
 
   // Affected plots come first, and unaffected ones last.
@@ -40,7 +41,7 @@ pub fn Report.new(
 
   var entries = List<Entry>()
   for plot in take plots {
-    finding = findings.assess(plot.season, fetched.evidence(plot, gauges, through))
+    finding = findings.assess(plot.season, evidence_from(fetched, plot, gauges, through))
     entries.push(Entry { plot, finding })
   }
 
@@ -50,9 +51,9 @@ pub fn Report.new(
 
 // This is worked out again when it's needed, since every plot's days would fill the memory.
 pub fn Report.evidence(self, plot: Plot) -> Evidence {
-  claim identical(result, @fetched.evidence(plot, @gauges, @through))
+  claim identical(result, evidence_from(@fetched, plot, @gauges, @through))
 
-  @fetched.evidence(plot, @gauges, @through)
+  evidence_from(@fetched, plot, @gauges, @through)
 }
 
 pub type WarnDays = Int where 1 <= it <= 30
@@ -61,7 +62,7 @@ pub type WarnDays = Int where 1 <= it <= 30
 pub data Warnings { through: Date, listed: List<Warning> }
 
 fn Report.warning(self, entry: Entry, ahead: Span) -> Warning? {
-  spec own_evidence = @fetched.evidence(entry.plot, @gauges, @through)
+  spec own_evidence = evidence_from(@fetched, entry.plot, @gauges, @through)
   claim result == warnings.warning(entry.plot, entry.finding, own_evidence, ahead)
 
   warnings.warning(entry.plot, entry.finding, @evidence(entry.plot), ahead)

@@ -7,7 +7,8 @@ import time
 import unicode
 import ./definitions { Season }
 import ./dry_runs { has_dry_run }
-import ./evidence { Evidence, Source }
+import ./evidence { Evidence }
+import ./fetched { Source }
 import ./rain { Mm, extremes }
 import ./report { Entry, Report, Warnings }
 import ./warnings { Warning }

@@ -3,7 +3,8 @@ import time { Date, epoch_day }
 import ./crops { Stage }
 import ./definitions { Season }
 import ./dry_runs { Window, is_dry_throughout }
-import ./evidence { Day, Evidence, Fetched, Measurement }
+import ./evidence { Day, Evidence, Measurement }
+import ./fetched { Fetched }
 import ./findings { Finding }
 import ./onset
 import ./plots { Plot }
