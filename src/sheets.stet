@@ -153,20 +153,32 @@ fn writer_for(id: Str) -> csv.Writer {
   csv.Writer.for_people(',', [if looks_like_a_date(id) { :codes } else { :words }])
 }
 
-fn row_text(cells: [Text]) -> Text {
-  var writer = writer_for(cells[0])
-  writer.write_row(cells)
-  writer.take_text()
+fn header_text(columns: [Text]) -> Text {
+  var writer = csv.Writer.for_people(',')
+  writer.write_row(columns)
+  byte_order_mark + writer.take_text()
 }
 
-fn write_plots(found: Report, add: fn([u8]) fails error.Error) {
-  var text = byte_order_mark + row_text(plot_columns)
-  for entry in found.entries { text.add(row_text(plot_row(entry))) }
+// Writes a sheet with a row for each item. Each row begins with a plot's id.
+fn write_sheet<T>(
+  columns: [Text],
+  items: [T],
+  row_of: fn(T) -> List<Text>,
+  add: fn([u8]) fails error.Error,
+) {
+  var text = header_text(columns)
+  for item in items {
+    cells = row_of(item)
+    var writer = writer_for(cells[0])
+    writer.write_row(cells)
+    text.add(writer.take_text())
+  }
+
   add(text)
 }
 
 fn write_days(found: Report, add: fn([u8]) fails error.Error) {
-  add(byte_order_mark + row_text(day_columns))
+  add(header_text(day_columns))
   for entry in found.entries {
     var sheet = writer_for(entry.plot.id)
     evidence = found.evidence(entry.plot)
@@ -183,20 +195,17 @@ fn write_days(found: Report, add: fn([u8]) fails error.Error) {
   }
 }
 
-fn write_warnings(warned: Warnings, add: fn([u8]) fails error.Error) {
-  var text = byte_order_mark + row_text(warning_columns)
-  for warning in warned.listed { text.add(row_text(warning_row(warning))) }
-  add(text)
-}
-
 // The folder appears whole or not at all, so a list is never beside another run's evidence.
 pub fn save(found: Report, warned: Warnings?, folder: Path) {
   options = system.TreeOptions { max_total_bytes: Size.largest(), mode: 0o666 }
   file_trees.save_tree_with(folder, options, (edit tree) => {
-    tree.add_file("plots.csv", fill: add => write_plots(found, add))
+    tree.add_file("plots.csv", fill: add => write_sheet(plot_columns, found.entries, plot_row, add))
     tree.add_file("days.csv", fill: add => write_days(found, add))
     if warned is some(own) {
-      tree.add_file("warnings.csv", fill: add => write_warnings(own, add))
+      tree.add_file(
+        "warnings.csv",
+        fill: add => write_sheet(warning_columns, own.listed, warning_row, add),
+      )
     }
   })
 }
