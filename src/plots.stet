@@ -25,7 +25,7 @@ pub spec fn Plot.can_use(self, id: Text, gauges: Gauges?) -> Bool {
     and @location.km_to(place) <= rule.max_km
 }
 
-type Answer = yes | no
+type Permission = yes | no
 
 data Row {
   plot: PlotId,
@@ -33,7 +33,7 @@ data Row {
   longitude: Longitude,
   crop: Text,
   planted: Date,
-  use_gauges: Answer = :yes,
+  use_gauges: Permission = :yes,
   preferred_gauge: Text?,
 }
 

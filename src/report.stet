@@ -58,8 +58,8 @@ pub fn Report.evidence(self, plot: Plot) -> Evidence {
 
 pub type WarnDays = Int where 1 <= it <= 30
 
-// The warnings for the days up to `through`, most urgent first.
-pub data Warnings { through: Date, listed: List<Warning> }
+// The warnings for the days `ahead`, most urgent first.
+pub data Warnings { ahead: Span, listed: List<Warning> }
 
 fn Report.warning(self, entry: Entry, ahead: Span) -> Warning? {
   spec own_evidence = evidence_from(@fetched, entry.plot, @gauges, @through)
@@ -71,7 +71,7 @@ fn Report.warning(self, entry: Entry, ahead: Span) -> Warning? {
 pub fn Report.warnings(self, days: WarnDays) -> Warnings {
   // It has each plot's warning, from its own finding and evidence, and no others.
   spec window = spans.after(@through, days)
-  claim result.through == window.last
+  claim result.ahead == window
   claim every entry in @entries {
     if @warning(entry, window) is some(own) { result.listed.has(own) }
   }
@@ -83,7 +83,7 @@ pub fn Report.warnings(self, days: WarnDays) -> Warnings {
   ahead = spans.after(@through, days)
   var listed = @entries.filter_map(entry => @warning(entry, ahead))
   listed.sort_by(warning => warning.rank())
-  Warnings { through: ahead.last, listed }
+  Warnings { ahead, listed }
 }
 
 fn plot_line(id: Str, crop: Str, words: Str, rests_on_preliminary: Bool) -> Text {
@@ -111,9 +111,9 @@ fn warning_line(warning: Warning) -> Text {
 fn warnings_section(warned: Warnings?) -> Text {
   claim if warned is none { result.is_empty() }
 
-  Warnings { through, listed } = warned else return ""
+  Warnings { ahead, listed } = warned else return ""
   noun = if listed.size == 1 { "warning" } else { "warnings" }
-  var text = "\n{listed.size} {noun} through {through}\n"
+  var text = "\n{listed.size} {noun} through {ahead.last}\n"
   for warning in listed { text.add(warning_line(warning)) }
   text
 }
