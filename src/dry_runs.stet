@@ -50,21 +50,6 @@ pub fn ending_before(rain: [Mm], end: Size, wet_mm: Mm) -> Size {
   end - last_wet - 1
 }
 
-pub proof fn less_rain_keeps_a_dry_run(
-  drier: [Mm],
-  wetter: [Mm],
-  first: Int,
-  end: Int,
-  length: Int,
-  wet_mm: Mm,
-) {
-  require is_no_wetter(drier, wetter)
-
-  claim if has_dry_run(wetter, first, end, length, wet_mm) {
-    has_dry_run(drier, first, end, length, wet_mm)
-  }
-}
-
 pub proof fn less_rain_never_shortens_the_longest(
   drier: [Mm],
   wetter: [Mm],

@@ -26,13 +26,7 @@ pub data Finding {
 // How long a stage's longest dry run can have been.
 pub data StageRun { stage: Stage, length: RunLength }
 
-pub data DayCounts {
-  no_data: Size,
-  not_fetched: Size,
-  from_gauges: Size,
-  preliminary: Size,
-  to_come: Size,
-}
+pub data DayCounts { no_data: Size, not_fetched: Size, from_gauges: Size, preliminary: Size }
 
 // The days that may have been the crop's day 1, and whether it may have had none.
 pub data CropStarts { days: List<Size>, may_have_failed: Bool }
@@ -98,7 +92,6 @@ fn count_days(evidence: Evidence) -> DayCounts {
     not_fetched: days.count(day => day is :not_fetched),
     from_gauges: days.count(day => day is :measured(used) and sources[used.source] is :gauge(_)),
     preliminary: days.count(is_preliminary),
-    to_come: days.count(day => day is :to_come),
   }
 }
 

@@ -60,8 +60,7 @@ test "a verdict is marked only if it needs a preliminary reading" {
   evidence.days[day] = :measured(Measurement { source: 1, mm: 0, status: :preliminary })
   found = assess(season(), evidence)
   expect found.verdict == :affected and found.rests_on_preliminary == (day == 4)
-  expect found.counts
-    == DayCounts { no_data: 1, not_fetched: 0, from_gauges: 1, preliminary: 1, to_come: 2 }
+  expect found.counts == DayCounts { no_data: 1, not_fetched: 0, from_gauges: 1, preliminary: 1 }
 }
 
 test "an unaffected plot is marked too, and an uncertain one never is" {
