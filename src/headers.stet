@@ -1,7 +1,7 @@
 // Checks the header of the plots file, and finds the names of its columns.
 import csv
 import ./inputs { Invalid }
-import ./raw_rows { RawRow, has_line_break }
+import ./raw_rows { RawRow }
 
 const required_columns: List<Text> = ["plot", "latitude", "longitude", "crop", "planted"]
 pub const optional_columns: [Str] = ["use_gauges", "preferred_gauge"]
@@ -14,7 +14,7 @@ pub data Header { names: List<Text>, problems: List<Text> }
 // Takes the file's text and its rows. Of the five faults below, the first that applies is named.
 pub fn check(text: Str, rows: [RawRow], has_gauges: Bool) -> Header {
   claim if succeeds and result.problems.is_empty() {
-    rows.size > 0 and not has_line_break(rows[0].text)
+    rows.size > 0 and not rows[0].has_line_break()
   }
 
   // 1. It isn't valid CSV, or repeats a name. A malformed row names its own error.
@@ -32,8 +32,9 @@ pub fn check(text: Str, rows: [RawRow], has_gauges: Bool) -> Header {
   if has_gauges and columns.may_hide_permissions() { fail refusal([no_permission_column], rows) }
 
   // 4. It has a line break. The rows can still be read, so their problems will follow this one.
-  header = Header { names: columns.names, problems: rows[0].problems() }
-  if columns.headings.any(has_line_break) { return header }
+  if rows[0].has_line_break() {
+    return Header { names: columns.names, problems: rows[0].problems() }
+  }
 
   // 5. It may have preferred_gauge under another name.
   if has_gauges and columns.misspelled_choice() is some(heading) {
@@ -42,7 +43,7 @@ pub fn check(text: Str, rows: [RawRow], has_gauges: Bool) -> Header {
     fail refusal([problem], rows)
   }
 
-  header
+  Header { names: columns.names, problems: [] }
 }
 
 // Without the right columns, only the malformed rows can be named. The header may be one of them.

@@ -5,7 +5,7 @@ import ./definitions { Definitions, Gauges, Season }
 import ./headers { Header, optional_columns }
 import ./inputs { Invalid }
 import ./places { Latitude, Location, Longitude }
-import ./raw_rows { RawRow, has_line_break }
+import ./raw_rows { RawRow }
 
 pub data Plot {
   id: Text,
@@ -131,7 +131,7 @@ fn read_rows(header: Header, rows: [RawRow], rules: Definitions) -> List<Plot> {
   // Each row gives one plot.
   claim if succeeds { header.problems.is_empty() and result.size == rows.size }
   claim if succeeds {
-    every raw in rows { not has_line_break(raw.text) }
+    every raw in rows { not raw.has_line_break() }
   }
 
   claim if succeeds { result.all_distinct(plot => plot.id) }
@@ -142,7 +142,7 @@ fn read_rows(header: Header, rows: [RawRow], rules: Definitions) -> List<Plot> {
     invariant if problems.is_empty() {
       header.problems.is_empty()
         and plots.size == at
-        and every done in rows[..at] { not has_line_break(done.text) }
+        and every done in rows[..at] { not done.has_line_break() }
     }
 
     invariant plots.all_distinct(plot => plot.id) and every plot in plots { lines.has(plot.id) }

@@ -4,21 +4,21 @@ import csv
 // `line` is where the row begins, and `text` has all of its lines.
 pub data RawRow { line: Size, text: Text, error: csv.ParseError? = none }
 
-pub fn has_line_break(text: Str) -> Bool { text.has('\n') or text.has('\r') }
+pub fn RawRow.has_line_break(self) -> Bool { @text.has('\n') or @text.has('\r') }
 
 // CSV allows a line break in a cell, but that can't be told from two ditto marks, which would
 // swallow the rows between them.
 pub fn RawRow.problems(self) -> List<Text> {
-  claim result.is_empty() == (not has_line_break(@text) and @error is none)
+  claim result.is_empty() == (not @has_line_break() and @error is none)
 
   var problems = List<Text>()
-  if has_line_break(@text) { problems.push("a cell has a line break, on line {@line}") }
+  if @has_line_break() { problems.push("a cell has a line break, on line {@line}") }
   if @error is some(error) { problems.push("{error}") }
   problems
 }
 
 pub fn split(lines: [Str]) -> List<RawRow> {
-  claim result.any(row => has_line_break(row.text))
+  claim result.any(row => row.has_line_break())
     or result.size == lines.count(line => not line.is_empty())
 
   var rows = List<RawRow>(), reader = csv.line_reader(',')
