@@ -38,7 +38,7 @@ There are none.
 - Nothing is kept between runs, so each one sees the latest final readings.
 
 ### The verdicts
-- Amounts are rounded down to a millionth of a millimetre. The total that starts the rains allows for that, so it's met if it's short by less than a millionth for each day. An amount below 0 is no data.
+- Amounts are rounded down to a millionth of a millimetre. The total that starts the rains allows for that, so it's met if it's short by less than a millionth for each day. An amount below 0 or above 2,000 mm is no data.
 - A final reading with no usable amount withdraws the preliminary one.
 - A better source's preliminary reading comes before a later source's final one, so the satellite's comes before any gauge's.
 - A date that a source wasn't asked for is `not fetched`, even if that source sent a reading for it.

@@ -1,17 +1,23 @@
 # Rainfall for Each Farm
 
-Tells a farm lender which plots certainly had a dry spell, which certainly didn't, and which remain
-uncertain. It fetches satellite rainfall for each plot's square, fills the gaps from permitted gauges
-nearby, finds the start of the rains, and measures dry runs in each crop's sensitive stages.
+This command tells a farm lender which plots certainly had a dry spell, which certainly didn't, and
+which remain uncertain, so that help can be offered early. It fetches satellite rainfall for each plot,
+and fills the gaps from permitted gauges nearby. It then finds the start of the rains, and measures the
+dry runs in each crop's sensitive stages. A day without data is never counted as dry or as wet.
 
 ## Try it
 
+A run needs a file of [plots](#the-plots), a file of [definitions](#the-lenders-definitions), and the
+addresses of [two services](#the-services). Paste these lines into a shell in the project's folder. The
+second starts services with made-up readings, and waits until they're ready. They stop by themselves
+after ten minutes.
+
     stet build
-    python3 example/services.py 8731 &   # made-up readings, for ten minutes
+    (python3 example/services.py 8731 &) | head -n 1
     export SATELLITE_URL=http://127.0.0.1:8731 GAUGE_URL=http://127.0.0.1:8731
     tmp/main example/plots.csv --definitions example/definitions.json --through 2026-12-31 --out tmp/report
 
-It prints:
+The last line prints this list:
 
     Rainfall through 2026-12-31
 
@@ -26,25 +32,12 @@ It prints:
       MKS-001 (maize): no dry spell in any stage (on preliminary readings)
       KTI-015 (beans): no dry spell in any stage
 
-`--through` is the last day to count. It's yesterday in Kenya by default, and can't be later. `--out` is a new folder, which gets:
+`--through` is the last day to count. It's yesterday in Kenya by default, and can't be later. `--out`
+has to be a new folder, so choose another name for a second run. It gets the list and each plot's daily
+evidence as [spreadsheets](#the-saved-report).
 
-- **plots.csv:** each plot's verdict and reason, when its rains started, and each stage's longest dry
-  run. Where days are missing, those are ranges, such as `flowering 3 to 12`.
-- **days.csv:** each of a plot's days, as `dry`, `wet`, `no data` or `not fetched`, with its
-  millimetres, its one source, whether it's final, and the crop's stage. It's always one file, so it
-  outgrows a spreadsheet's 1,048,576 rows at about 11,000 plots with 92 days each, as in the example,
-  and sooner in a longer season.
-
-In every sheet, a `'` goes before an id that a spreadsheet would change as a number or run as a formula,
-such as `007` or `=a`. It also goes before one that looks like a date, such as `MAR-14` or `2-SEP-26`:
-an id with a digit and just one run of letters, which is an English month's name, its first three
-letters or `Sept`, in any case. A spreadsheet may still change other ids, such as a month in another
-language. The printed list has no such mark.
-
-A gauge's day is `final` only if its own reading is, and the satellite and every gauge that's tried
-before it sent a final reading with no usable amount. Otherwise it's `preliminary`, and a verdict that
-needs it is marked "(on preliminary readings)". If a service never sends that day, the mark stays for
-good. A final null clears it.
+The mark "(on preliminary readings)" means that the plot would be uncertain without readings that may
+yet change.
 
 | Exit code | Meaning |
 |-|-|
@@ -53,41 +46,13 @@ good. A final null clears it.
 | 2 | An input or a setting is wrong. Nothing was fetched. |
 | 3 | The report couldn't be saved or printed. |
 
-## Warnings
-
-In mid-season, most plots are too early to call. `--warn DAYS`, from 1 to 30, says which uncertain
-plots could become affected in that many days after `--through`:
-
-    tmp/main example/plots.csv --definitions example/definitions.json --through 2026-12-06 --warn 3 --out tmp/warned
-
-Between the affected and the uncertain plots, it prints:
-
-    2 warnings through 2026-12-09
-      KTI-014 (maize): affected on 2026-12-08 if no rain falls: at least 8 dry days in a row in flowering (on preliminary readings)
-      MKS-002 (maize): may complete a dry spell in flowering on 2026-12-08
-
-**A warning isn't a weather forecast.** It says what would follow if no rain fell, and nothing of how
-likely that is. A plot is listed, soonest first, if it has either of these dates in those days:
-
-- **Due** ("affected on"): the first day through which a run would call it affected, if each day until
-  then had a final 0 mm. Failed rains count too. Days that are missing now stay missing. The reason and
-  the mark are those that that run would give.
-- **Possible** ("may complete"): the first day that could end a dry spell, with the missing days in
-  mind. Above, the satellite missed MKS-002's last six days. If a plot has both dates, this one is
-  printed only if it's earlier.
-
-The folder also gets **warnings.csv**, in the same order, with the columns `plot`, `crop`, `due`,
-`reason`, `rests_on_preliminary`, `possible`, `stages` and `dry_days_now`. The last is the dry run that
-ends on `--through`, in any stage or none, and no further back than the plot's evidence. Where days are
-missing, it's a range, such as `0 to 6`.
-
 ## The plots
 
-A CSV file like [example/plots.csv](example/plots.csv), with the columns `plot`, `latitude`,
-`longitude`, `crop` and `planted`. The column `use_gauges` is `yes` or `no` for each plot, and
-`preferred_gauge` is described below. Other columns are ignored, unless one may be a misspelling of it.
-A file can leave out `use_gauges` only if it has just the first five columns, or the definitions have no
-`gauges`, so that a misspelled heading can't be taken for permission.
+The plots are in a CSV file like [example/plots.csv](example/plots.csv), with the columns `plot`,
+`latitude`, `longitude`, `crop` and `planted`. The column `use_gauges` is `yes` or `no` for each plot,
+and `preferred_gauge` is described below. Other columns are ignored, unless one may be a misspelling of
+it. A file can leave out `use_gauges` only if it has just the first five columns, or the definitions
+have no `gauges`, so that a misspelled heading can't be taken for permission.
 
 Each plot has to be on one line. A line break (LF or CR) inside any cell or heading refuses the file,
 even in an ignored column, since two lone `"` ditto marks read as one long note that hides the plots
@@ -131,9 +96,10 @@ refused:
 
 ## The lender's definitions
 
-A JSON file for one season, like [example/definitions.json](example/definitions.json). That file's
-numbers are only an illustration. The dates of `planting` and `start_between` must all be within 365
-days, so that plots can't be judged by another year's rains.
+The definitions for one season are in a JSON file like
+[example/definitions.json](example/definitions.json). That file's numbers are only an illustration. The
+dates of `planting` and `start_between` must all be within 365 days, so that plots can't be judged by
+another year's rains.
 
 | Name | Meaning |
 |-|-|
@@ -152,9 +118,57 @@ definitions are refused, however near the gauge is, and each such gauge is named
 A wrong coordinate that's inside the area, such as one that lost its minus sign, isn't noticed. Without
 `area`, a gauge may be anywhere.
 
+## The saved report
+
+- **plots.csv** has each plot's verdict and reason, when its rains started, and each stage's longest
+  dry run. Where days are missing, those are ranges, such as `flowering 3 to 12`.
+- **days.csv** has each of a plot's days, as `dry`, `wet`, `no data` or `not fetched`, with its
+  millimetres, its one source, whether it's final, and the crop's stage. It's always one file, so it
+  outgrows a spreadsheet's 1,048,576 rows at about 11,000 plots with 92 days each, as in the example,
+  and sooner in a longer season.
+
+A gauge's day is `final` only if its own reading is, and the satellite and every gauge that's tried
+before it sent a final reading with no usable amount. Otherwise it's `preliminary`, and a verdict that
+needs it is marked "(on preliminary readings)". If a service never sends that day, the mark stays for
+good. A final null clears it.
+
+In every sheet, a `'` goes before an id that a spreadsheet would change as a number or run as a formula,
+such as `007` or `=a`. It also goes before one that looks like a date, such as `MAR-14` or `2-SEP-26`:
+an id with a digit and just one run of letters, which is an English month's name, its first three
+letters or `Sept`, in any case. A spreadsheet may still change other ids, such as a month in another
+language. The printed list has no such mark.
+
+## Warnings
+
+In mid-season, most plots are too early to call. `--warn DAYS`, from 1 to 30, says which uncertain
+plots could become affected in that many days after `--through`:
+
+    tmp/main example/plots.csv --definitions example/definitions.json --through 2026-12-06 --warn 3 --out tmp/warned
+
+Between the affected and the uncertain plots, it prints:
+
+    2 warnings through 2026-12-09
+      KTI-014 (maize): affected on 2026-12-08 if no rain falls: at least 8 dry days in a row in flowering (on preliminary readings)
+      MKS-002 (maize): may complete a dry spell in flowering on 2026-12-08
+
+**A warning isn't a weather forecast.** It says what would follow if no rain fell, and nothing of how
+likely that is. A plot is listed, soonest first, if it has either of these dates in those days:
+
+- **Due** ("affected on"): the first day through which a run would call it affected, if each day until
+  then had a final 0 mm. Failed rains count too. Days that are missing now stay missing. The reason and
+  the mark are those that that run would give.
+- **Possible** ("may complete"): the first day that could end a dry spell, with the missing days in
+  mind. Above, the satellite missed MKS-002's last six days. If a plot has both dates, this one is
+  printed only if it's earlier.
+
+The folder also gets **warnings.csv**, in the same order, with the columns `plot`, `crop`, `due`,
+`reason`, `rests_on_preliminary`, `possible`, `stages` and `dry_days_now`. The last is the dry run that
+ends on `--through`, in any stage or none, and no further back than the plot's evidence. Where days are
+missing, it's a range, such as `0 to 6`.
+
 ## The services
 
-A real provider needs an adapter that answers these two requests.
+The command makes these two requests, so a real provider needs an adapter that answers them.
 
     GET $SATELLITE_URL/rainfall?squares=-1.575:37.225,-1.375:38.025&from=2026-10-01&to=2026-12-31
     {"squares": {"-1.575:37.225": [READING, …], "-1.375:38.025": []}}
@@ -190,90 +204,32 @@ with it, but readings that all lack a usable amount, such as null and -9999, are
 
 ## What's proved, and what's only tested
 
-Proved of a verdict:
+The proofs start from the readings as they were understood, rounded down to a millionth of a
+millimetre. They cover every such input, but say nothing of a run that crashes. These are proved:
 
-- Whatever rain fell on a plot's missing days, up to 2,000 mm each, an "affected" or "unaffected"
-  verdict would be the same. That includes rain that would move the start of the rains. Filling some
-  of those days never changes it, or makes it uncertain.
-- A plot with an amount for every day of its season is never called uncertain. One with gaps may be,
-  even if no rain on those days would change its verdict.
-- A plot is judged by its own crop and planting date, and by the lender's dates and thresholds. Its
-  season reaches the end of every stage, however late the rains start, and a record of that season
-  always gets a verdict, with no crash.
-- Whichever requests fail, a plot is uncertain, or has the verdict of a run that fetched all of its
-  days. This supposes that a source gives both runs the same reading for a date. It's only tested that
-  a failed request is noticed, and isn't taken for a reply with no readings, and that a reply with an
-  unknown name at its top counts as one that failed.
+- **Missing days can't change a definite verdict.** Whatever fell on them, up to 2,000 mm a day, an
+  affected or unaffected plot would have the same verdict under the lender's definitions. A plot with an
+  amount for every day of its season is never uncertain.
+- **An outage can't reverse a verdict.** Whichever requests fail, a plot is uncertain or has the verdict
+  of a run that got all of its days, if the services give both runs the same readings.
+- **A definite verdict without the mark is right even if every preliminary reading is wrong,** so long
+  as the final ones are right. Its reason may still change: "20 dry days in a row" can become 7.
+- **Each measured day has one source.** That's the satellite, or else the plot's first permitted gauge
+  in reach that has an amount. A source's final reading replaces its preliminary ones.
+- **No plot is lost.** Each one in an accepted file is in the list once, under its own verdict.
+- **A stage's range has its true longest dry run,** if the crop started.
+- **A warning's dates hold,** if the days so far stand. With a final 0 mm on each day after
+  `--through`, a plot becomes affected on exactly its due date. Whatever falls, it completes no dry
+  spell in the warned days before its possible date.
 
-Proved of the evidence:
+Rely on the rest as only tested. That includes:
 
-- Within one source, a final reading replaces preliminary ones in any order. If the readings that
-  remain disagree, neither that source nor a later one measures the day. If they all lack an amount,
-  the day is a gap.
-- If the definitions are accepted and have an `area`, every permitted gauge is inside it. It's only
-  tested that gauges inside it are accepted, and that each one outside is named.
-- A plot's gauges are all those within `max_km` that both the definitions and the plot permit, and no
-  others. It may name any one of those, and no other. Working out a square or a distance is only tested.
-- Its satellite square is tried first, then any gauge that it names, and then its other gauges, nearest
-  first to the metre, by id if they tie, and once each. Rounding a distance to the metre is only tested.
-  So is reading a blank cell, or a file without the column, as no choice, and refusing a misspelled
-  heading.
-- Naming a gauge doesn't change which gauges a plot has. It's only tested that it changes no request,
-  and no other plot's verdict, evidence or warning.
-- Each day has its own date's amount from one source, the first that has an amount. A source is
-  passed over only if it was asked for that date and had a gap. The day is final just when that
-  source, and each that was passed over, sent a final reading. A day after `--through` is never
-  measured, and a day that isn't measured reaches the verdict as missing.
-- The planned requests cover each plot's season up to `--through`, and ask each of its gauges about
-  every gap in the satellite's readings. Sending them, and filing each reply under its source and
-  dates, is only tested.
+- reading the input files and the replies, sending the requests, and noticing that one failed
+- working out a plot's square, its distance to a gauge, and yesterday's date
+- the wording of the list and the sheets, with their marks, counts and dates for the start of the rains
+- the order of warnings, saving the report whole or not at all, and the exit codes
 
-Proved of the report:
-
-- If the plots file is accepted, it gives as many plots as it has lines, apart from the header and
-  empty lines, and no id repeats. Each is in the report once, with the finding from its own evidence,
-  and the list for printing has it once, under its verdict.
-- A day's cell for days.csv says `dry` or `wet` just when the day was measured and the verdict counts
-  it that way. Any other day has no amount or source.
-- Whatever fell on the missing days, if the crop started, each stage's longest dry run is in the
-  range that's found for it. Putting that range into words is only tested.
-- A definite verdict is marked as resting on preliminary readings just when it would be uncertain
-  without its preliminary days. Printing the mark is only tested.
-- An unmarked verdict is right even if every preliminary reading is wrong. A run with the same or a
-  later `--through` repeats it, whatever is revised or arrives late, if it fetches all of the plot's
-  days and no source changes a day's final readings. That covers the verdict alone: its reason and its
-  ranges count preliminary days too, so an unmarked "20 dry days in a row" can become 7.
-
-Proved of a warning:
-
-- If each day after `--through` has a final 0 mm, and earlier days stay as they are, a plot that isn't
-  affected yet becomes so on exactly its due date, with the warning's reason and mark. With no due
-  date, it doesn't become affected in those days.
-- Whatever falls, and whatever fell on its missing days, a plot that isn't affected yet completes no
-  dry spell in those days before its possible date, or at all if it has none. That supposes that its
-  measured days stand. Nor is that date needlessly early: for some possible day 1, it ends enough days
-  inside a stage that weren't measured wet.
-- Only an uncertain plot gets a warning. It comes from that plot's own evidence, its dates are in the
-  days that were asked for, and none is left off the list. The warnings' order, that none is listed
-  twice, the names of their stages, `dry_days_now`, and their lines and rows are only tested.
-- Given the same readings, `--warn` changes no verdict or evidence. It's only tested that it changes no
-  request or exit code.
-
-Apart from working out a verdict, it isn't proved that nothing crashes, and these say nothing of a
-run that does. The limits on inputs, such as that a stage's days are in order, are checked as they're
-read.
-
-These proofs are about amounts rounded down to a millionth of a millimetre, and NOTES.md says how the
-total that starts the rains allows for that.
-
-Also only tested: reading the inputs and replies, rounding and printing amounts, the size of a request,
-the date of yesterday, the wording of reasons and lines, the dates shown for the start of the rains, the
-counts of days, the names of a day's source and stage, the order of plots with the same verdict, writing
-the rows to the files, the `'` before an id, and the exit codes.
-
-Verdicts are compared with a model that fills the gaps with every mix of dry, wet and stormy days.
-Whole reports are compared with another model, on random seasons with gaps, revised readings, outages
-and named gauges. So are their warnings, whose due dates are also compared with later runs that had no
-rain. The command is also run against failing services and disks, to test that a report is whole or
-absent. In one trial, 100,000 plots took 7 seconds and 150 MB of memory, and their evidence was 640 MB.
-At five dates in a season, `--warn 30` added 1 to 3 seconds, and up to 40 MB.
+The tests compare whole reports with a separate model on random seasons, and run the command against
+failing services and disks. In one trial, 100,000 plots took about 7 seconds and 150 MB of memory, and
+their evidence was 640 MB. `stet test --scripts` runs the tests, and `stet prove --list-claims` lists
+exactly what's proved.
